@@ -1,0 +1,68 @@
+// The garden: its lanterns, their timers, and a clock that jumps from flash to flash.
+//
+// A lantern is its timer, so there's no second list of the living to fall out of step. And since
+// all lanterns see the same flashes, a flash only matters to the lantern that flashed just before.
+import ./timer_queue { Lantern, Timer, TimerQueue }
+import ./timing { Gap, Time, period }
+
+// A nudge of less than a tick is lost. In a much larger garden, those losses could add up around
+// the ring to more than the tolerance, and it would never settle.
+pub const max_lanterns = 100_000
+
+// The ticks until a new lantern's first flash.
+pub type Delay = Int where 0 <= it < period
+
+// `gap` is the time since the flash before. The garden's first flash has none.
+pub data Flash { lantern: Lantern, at: Time, gap: Gap? }
+
+pub type GardenIsFull {}
+
+// The lantern that flashed last, which is watching for the flash after its own.
+type Watcher { lantern: Lantern, gap_before: Gap }
+
+pub type Garden {
+  pub readonly now: Time,  // The time of the latest flash, or 0 before the first.
+  pub readonly flash_count: Int,
+  pub readonly next_lantern: Lantern,  // Numbers are never used again.
+  pub readonly queue: TimerQueue,
+  watcher: Watcher?,
+}
+
+pub fn Garden.new() -> Garden {
+  Garden { now: 0, flash_count: 0, next_lantern: 1, queue: TimerQueue.new(), watcher: none }
+}
+
+pub fn Garden.size(self) -> Int { @queue.timers.size }
+
+// Adds a lantern for each delay, numbered upwards from `next_lantern`.
+pub fn Garden.add(edit self, delays: [Delay]) {
+  if delays.size > max_lanterns - @size() { fail GardenIsFull {} }
+  timers =
+    List.filled_by(delays.size, i => Timer { at: @now + delays[i], lantern: @next_lantern + i })
+  @queue.push_all(timers)
+  @next_lantern += delays.size
+}
+
+// Removes the living lanterns that are numbered from first to last.
+pub fn Garden.remove(edit self, first: Lantern, last: Lantern) {
+  @queue.cancel(first, last)
+  if @watcher is some(watcher) and first <= watcher.lantern <= last { @watcher = none }
+}
+
+// Jumps the clock to the next flash.
+pub fn Garden.flash(edit self) -> Flash {
+  require @size() > 0
+
+  due = @queue.pop() else panic("a living lantern has a timer")
+  gap = Gap(due.at - @now)
+  if @watcher is some(watcher) and watcher.lantern != due.lantern {
+    @queue.reschedule(watcher.lantern, @now + period + timing.nudge(watcher.gap_before, gap))
+  }
+
+  @queue.push(Timer { at: due.at + period, lantern: due.lantern })
+  is_first = @flash_count == 0
+  @watcher = if is_first { none } else { Watcher { lantern: due.lantern, gap_before: gap } }
+  @now = due.at
+  @flash_count += 1
+  Flash { lantern: due.lantern, at: due.at, gap: if is_first { none } else { gap } }
+}

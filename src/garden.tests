@@ -1,0 +1,163 @@
+import random
+
+// The slow model has no queue. Each lantern keeps its own timer and its own memory, every flash is
+// shown to every lantern, and the next flash is found by scanning them all.
+type ModelLantern {
+  number: Int,
+  timer: i128,
+  last_seen: i128?,
+  previous_and_own: (i128, i128)? = none,  // Set from its own flash until it sees the next.
+}
+
+type Model { now: i128? = none, added: Int = 0, lanterns: List<ModelLantern> = [] }
+
+fn Model.add(edit self, delay: Int) {
+  @added += 1
+  @lanterns.push(ModelLantern { number: @added, timer: (@now else 0) + delay, last_seen: @now })
+}
+
+fn Model.flash(edit self) -> (Int, i128) {
+  var first = 0
+  for i, lantern in @lanterns {
+    if lantern.timer < @lanterns[first].timer { first = i }
+  }
+
+  now = @lanterns[first].timer
+  for i, edit lantern in @lanterns {
+    if i == first {
+      lantern.timer = now + 1_000_000_000_000
+      lantern.previous_and_own = lantern.last_seen.map(previous => (previous, now))
+    } else if lantern.previous_and_own.take() is some((previous, own)) {
+      twice_the_way_to_the_midpoint = previous + now - 2 * own
+      lantern.timer += twice_the_way_to_the_midpoint * 3 / 4 / 2
+    }
+
+    lantern.last_seen = now
+  }
+
+  @now = now
+  (@lanterns[first].number, now)
+}
+
+// The named delays make ties, and gaps of one tick or a whole period, common.
+type Start = at_once | next_tick | halfway | last_tick | anywhere(Delay)
+type Number = Int where 0 <= it <= 12
+type Count = Int where 1 <= it <= 30
+
+type Step =
+  | add(List<Start>)
+  | remove(Number)
+  | remove_range(Number, Number)
+  | flash
+  | flashes(Count)
+
+fn Start.delay(self) -> Delay {
+  match self {
+    :at_once => 0
+    :next_tick => 1
+    :halfway => period / 2
+    :last_tick => period - 1
+    :anywhere(delay) => delay
+  }
+}
+
+fn flash_both(edit garden: Garden, edit model: Model, count: Int) {
+  if model.lanterns.is_empty() { return }
+  for _ in 0..count {
+    before = model.now
+    flash = garden.flash()
+    expect (flash.lantern, flash.at) == model.flash()
+    expect flash.at >= (before else 0) and garden.now == flash.at
+    expect flash.gap.map(gap => i128(gap)) == before.map(at => flash.at - at)
+  }
+}
+
+fn remove_from_both(edit garden: Garden, edit model: Model, first: Int, last: Int) {
+  garden.remove(first, last)
+  model.lanterns.retain(lantern => lantern.number < first or lantern.number > last)
+}
+
+fn expect_same_timers(garden: Garden, model: Model) {
+  expect garden.queue.timers.map(timer => (timer.lantern, timer.at)).sorted()
+    == model.lanterns.map(lantern => (lantern.number, lantern.timer))
+}
+
+test "flashes and timers match a slow scan of lanterns that each think for themselves" (
+  steps: List<Step>,
+) {
+  var garden = Garden.new(), model = Model {}
+  for step in steps {
+    match step {
+      :add(starts) => {
+        garden.add(starts.map(start => start.delay()))
+        for start in starts { model.add(start.delay()) }
+      }
+      :remove(number) => remove_from_both(edit garden, edit model, number, number)
+      :remove_range(first, last) => remove_from_both(edit garden, edit model, first, last)
+      :flash => flash_both(edit garden, edit model, 1)
+      :flashes(count) => flash_both(edit garden, edit model, count)
+    }
+
+    expect_same_timers(garden, model)
+  }
+}
+
+test "a hundred lanterns match the slow scan while others come and go" {
+  var garden = Garden.new(), model = Model {}, rng = random.new(1)
+  for turn in 0..40 {
+    delays = List.filled_by(if turn == 0 { 100 } else { 3 }, _ => Delay(rng.below(period)))
+    garden.add(delays)
+    for delay in delays { model.add(delay) }
+    flash_both(edit garden, edit model, 1 + rng.below(300))
+    first = rng.below(model.added)
+    remove_from_both(edit garden, edit model, first, first + 2)
+    expect_same_timers(garden, model)
+  }
+}
+
+fn next_flashes(edit garden: Garden, count: Size) -> List<(Lantern, Time)> {
+  List.filled_by(count, _ => {
+    flash = garden.flash()
+    (flash.lantern, flash.at)
+  })
+}
+
+const tenth = period / 10
+
+test "a lantern moves three quarters of the way to the midpoint of its neighbors" {
+  var garden = Garden.new()
+  garden.add([0, tenth, 9 * tenth])
+  _ = next_flashes(edit garden, 3)
+
+  // Lantern 1 saw nothing before its own flash. Lantern 2 was 3.5 tenths before the midpoint.
+  expect next_flashes(edit garden, 2) == [(1, period), (2, period + 3_625 * tenth / 1000)]
+}
+
+test "a lantern that's alone keeps its period" {
+  var garden = Garden.new()
+  garden.add([7])
+  expect next_flashes(edit garden, 3) == [(1, 7), (1, period + 7), (1, 2 * period + 7)]
+}
+
+test "a lantern that's removed just after its flash isn't brought back by its nudge" {
+  var garden = Garden.new()
+  garden.add([0, tenth, 2 * tenth])
+  _ = next_flashes(edit garden, 2)
+  garden.remove(2, 2)
+  expect next_flashes(edit garden, 4).map(flash => flash.0) == [3, 1, 3, 1]
+}
+
+test "the clock runs on past 64 bits" {
+  start = i128(Int.max_value()) - period
+  var garden = Garden { ..Garden.new(), now: start }
+  garden.add([0, period / 2])
+  expect next_flashes(edit garden, 6)[5] == (2, start + 5 * period / 2)
+}
+
+test "a full garden refuses more lanterns, and is left as it was" {
+  var garden = Garden.new()
+  garden.add(List.filled(max_lanterns - 1, Delay(0)))
+  expect garden.add([0, 0]) fails GardenIsFull {}
+  garden.add([0])
+  expect garden.size() == max_lanterns and garden.next_lantern == max_lanterns + 1
+}
