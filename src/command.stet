@@ -1,0 +1,74 @@
+// Reads the commands that a user types.
+import ./garden { Delay }
+import ./timer_queue { Lantern }
+
+pub type Count = Int where it >= 1
+
+pub type Command =
+  | add(count: Count, delay: Delay?)  // With no delay, each lantern gets a random one.
+  | remove(first: Lantern, last: Lantern)
+  | list
+  | flashes(Count)
+  | help
+  | quit
+
+// A command that can't be understood or carried out. It has changed nothing.
+pub data Mistake { message: Text }
+
+pub const help = """
+  add [N]          add N lanterns, which first flash at random times in the next period
+  add [N] at P     add N lanterns that first flash together, P% of a period from now
+  remove A[-B]     remove lantern A, or all those from A to B
+  list             list the lanterns' timers
+  flashes [N]      list the next N flashes as they happen
+  help, quit
+  Separate commands with ; or a new line. Times are in periods.
+  """
+
+const default_flashes = 10
+
+// Returns none if the text is blank.
+pub fn parse(text: Str) -> Command? {
+  match text.words().list() {
+    [] => none
+    ["add"] => :add(1, none)
+    ["add", "at", percent] => :add(1, parse_delay(percent))
+    ["add", count] => :add(parse_count(count), none)
+    ["add", count, "at", percent] => :add(parse_count(count), parse_delay(percent))
+    ["remove", range] => parse_removal(range)
+    ["list"] => :list
+    ["flashes"] => :flashes(default_flashes)
+    ["flashes", count] => :flashes(parse_count(count))
+    ["help"] => :help
+    ["quit"] => :quit
+    else => fail Mistake { message: "can't understand '{text.trim()}'. Try help" }
+  }
+}
+
+fn parse_count(word: Str) -> Count {
+  if word.parse_digits(10) is some(number) and Count.of(number) is some(count) { return count }
+  fail Mistake { message: "expected a whole number from 1 to 2^63 - 1, but got '{word}'" }
+}
+
+// With this many places, the last digit of a percentage is one tick.
+type Percent = Decimal(10)
+
+fn parse_delay(word: Str) -> Delay {
+  if Percent.read(word.trim_suffix("%")) is some(percent)
+      and Delay.of(percent.units) is some(delay) {
+    return delay
+  }
+
+  fail Mistake { message: "expected a percentage from 0 to just under 100, but got '{word}'" }
+}
+
+fn parse_removal(range: Str) -> Command {
+  (from, to) = range.cut('-')
+  if from.parse_digits(10) is some(first)
+      and (to else from).parse_digits(10) is some(last)
+      and first <= last {
+    return :remove(first, last)
+  }
+
+  fail Mistake { message: "expected a lantern's number or a range such as 3-7, but got '{range}'" }
+}
