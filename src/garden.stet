@@ -15,8 +15,6 @@ pub type Delay = Int where 0 <= it < period
 // `gap` is the time since the flash before. The garden's first flash has none.
 pub data Flash { lantern: Lantern, at: Time, gap: Gap? }
 
-pub type GardenIsFull {}
-
 // The lantern that flashed last, which is watching for the flash after its own.
 type Watcher { lantern: Lantern, gap_before: Gap }
 
@@ -34,9 +32,13 @@ pub fn Garden.new() -> Garden {
 
 pub fn Garden.size(self) -> Int { @queue.timers.size }
 
+// How many more lanterns it can hold.
+pub fn Garden.room(self) -> Int { max_lanterns - @size() }
+
 // Adds a lantern for each delay, numbered upwards from `next_lantern`.
 pub fn Garden.add(edit self, delays: [Delay]) {
-  if delays.size > max_lanterns - @size() { fail GardenIsFull {} }
+  require delays.size <= @room()
+
   timers =
     List.filled_by(delays.size, i => Timer { at: @now + delays[i], lantern: @next_lantern + i })
   @queue.push_all(timers)

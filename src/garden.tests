@@ -153,11 +153,3 @@ test "the clock runs on past 64 bits" {
   garden.add([0, period / 2])
   expect next_flashes(edit garden, 6)[5] == (2, start + 5 * period / 2)
 }
-
-test "a full garden refuses more lanterns, and is left as it was" {
-  var garden = Garden.new()
-  garden.add(List.filled(max_lanterns - 1, Delay(0)))
-  expect garden.add([0, 0]) fails GardenIsFull {}
-  garden.add([0])
-  expect garden.size() == max_lanterns and garden.next_lantern == max_lanterns + 1
-}

@@ -1,0 +1,74 @@
+// Carries out commands on a garden, and prints what happens.
+import random
+import ./command { Command, Count, Mistake }
+import ./display
+import ./garden { Delay, Garden, max_lanterns }
+import ./timer_queue { Lantern }
+import ./timing { period }
+
+pub type Session { garden: Garden, rng: random.Rng, pub readonly has_quit: Bool }
+
+pub fn Session.new(seed: Int) -> Session {
+  Session { garden: Garden.new(), rng: random.new(seed), has_quit: false }
+}
+
+// Runs a line's commands in turn, as far as the first mistake.
+pub fn Session.run_line(edit self, line: Str) {
+  for text in line.split(';') {
+    if command.parse(text) is some(parsed) { @run(parsed) }
+    if @has_quit { return }
+  }
+}
+
+fn Session.run(edit self, parsed: Command) {
+  match parsed {
+    :add(count, delay) => @add(count, delay)
+    :remove(first, last) => @remove(first, last)
+    :list => @list()
+    :flashes(count) => @flashes(count)
+    :help => Console.print(command.help)
+    :quit => @has_quit = true
+  }
+}
+
+fn Session.add(edit self, count: Count, delay: Delay?) {
+  if count > @garden.room() {
+    fail Mistake {
+      message: "the clock can't space more than {max_lanterns.with_commas()} lanterns",
+    }
+  }
+
+  first = @garden.next_lantern
+  @garden.add(List.filled_by(count, _ => delay else Delay(@rng.below(period))))
+  added = if count == 1 { "lantern {first}" } else { "lanterns {first}-{first + count - 1}" }
+  Console.print("Added {added}, making {@garden.size()}.")
+}
+
+fn Session.remove(edit self, first: Lantern, last: Lantern) {
+  size_before = @garden.size()
+  @garden.remove(first, last)
+  removed = size_before - @garden.size()
+  if removed == 0 {
+    numbers = if first == last { "{first}" } else { "{first}-{last}" }
+    fail Mistake { message: "no living lantern is numbered {numbers}" }
+  }
+
+  Console.print("Removed {removed.with_noun("lantern", "lanterns")}, leaving {@garden.size()}.")
+}
+
+fn Session.list(self) {
+  if @garden.size() == 0 { Console.print("The garden is empty.") }
+  for timer in @garden.queue.timers { Console.print(display.timer_line(timer)) }
+}
+
+fn Session.flashes(edit self, count: Count) {
+  @need_lanterns()
+  for _ in 0..count { Console.print(display.flash_line(@garden.flash())) }
+}
+
+// The clock only moves from flash to flash, so it can't run in an empty garden.
+fn Session.need_lanterns(self) {
+  if @garden.size() == 0 {
+    fail Mistake { message: "the garden is empty. Add a lantern first" }
+  }
+}
