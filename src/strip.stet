@@ -1,0 +1,75 @@
+// Draws one period of the garden as a line of text.
+//
+// A small garden is drawn as marks, each at the point in the period where its lantern is due. In a
+// crowd the marks would run together, so the gaps are drawn as bars, which are flat when it's even.
+import ./garden { Garden }
+import ./spacing { one_percent, tolerance }
+import ./timing { Time, period }
+
+pub const width = 60
+const max_marks = 20
+
+pub fn draw(garden: Garden) -> Text {
+  if garden.size() <= max_marks { draw_marks(garden) } else { draw_bars(garden) }
+}
+
+// Counts columns from time 0, without wrapping around.
+fn columns_to(time: Time) -> i128 { time * width / period }
+
+fn column_of(time: Time) -> Int { Int(columns_to(time) % width) }
+
+// A lantern is a *, followed by its number if that fits. Several in one column are a #.
+fn draw_marks(garden: Garden) -> Text {
+  var cells = List.filled(width, u8('.'))
+  for timer in garden.queue.timers {
+    edit cell = cells[column_of(timer.at)]
+    cell = if cell == '.' { '*' } else { '#' }
+  }
+
+  for timer in garden.queue.timers {
+    column = column_of(timer.at)
+    label = "{timer.lantern}"
+    end = column + 1 + label.size
+    if cells[column] == '*' and end <= width and cells[column + 1..end].all(cell => cell == '.') {
+      cells[column + 1..end].copy_from(label.bytes)
+    }
+  }
+
+  cells.utf8_lossy()
+}
+
+table Bar   | symbol: Str {
+  tiny      | "▁"
+  narrow    | "▂"
+  bit_under | "▃"
+  even      | "▄"
+  bit_over  | "▅"
+  wide      | "▆"
+  very_wide | "▇"
+  huge      | "█"
+}
+
+fn bar_for(error: Int) -> Bar {
+  if error < -50 * one_percent { return :tiny }
+  if error < -10 * one_percent { return :narrow }
+  if error < -tolerance { return :bit_under }
+  if error <= tolerance { return :even }
+  if error <= 10 * one_percent { return :bit_over }
+  if error <= 50 * one_percent { return :wide }
+  if error <= 200 * one_percent { :very_wide } else { :huge }
+}
+
+// Each column shows the most uneven gap that touches it, so that no bad gap is hidden.
+fn draw_bars(garden: Garden) -> Text {
+  var errors = [0; width]
+  for i, gap in spacing.gaps(garden) {
+    start = garden.queue.timers[i].at
+    error = spacing.error(gap, garden.size())
+    for step in 0..=Int(columns_to(start + gap) - columns_to(start)) {
+      edit worst = errors[(column_of(start) + step) % width]
+      if error.abs() > worst.abs() { worst = error }
+    }
+  }
+
+  errors.map(error => bar_for(error).symbol).join("")
+}
