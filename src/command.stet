@@ -7,6 +7,8 @@ pub type Count = Int where it >= 1
 pub type Command =
   | add(count: Count, delay: Delay?)  // With no delay, each lantern gets a random one.
   | remove(first: Lantern, last: Lantern)
+  | watch(rounds: Count)
+  | run(rounds: Count)
   | list
   | flashes(Count)
   | help
@@ -19,12 +21,18 @@ pub const help = """
   add [N]          add N lanterns, which first flash at random times in the next period
   add [N] at P     add N lanterns that first flash together, P% of a period from now
   remove A[-B]     remove lantern A, or all those from A to B
+  watch [N]        run N rounds, and draw the strip after each
+  run N            run N rounds at full speed, and draw the strip at the end
   list             list the lanterns' timers
   flashes [N]      list the next N flashes as they happen
   help, quit
   Separate commands with ; or a new line. Times are in periods.
+  A round has as many flashes as there are lanterns, and lasts about a period.
+  In the strip, *3 is lantern 3, and # is several together. With more than 20
+  lanterns it shows the gaps instead, from narrow ▁ through even ▄ to wide █.
   """
 
+const default_rounds = 20
 const default_flashes = 10
 
 // Returns none if the text is blank.
@@ -36,6 +44,9 @@ pub fn parse(text: Str) -> Command? {
     ["add", count] => :add(parse_count(count), none)
     ["add", count, "at", percent] => :add(parse_count(count), parse_delay(percent))
     ["remove", range] => parse_removal(range)
+    ["watch"] => :watch(default_rounds)
+    ["watch", rounds] => :watch(parse_count(rounds))
+    ["run", rounds] => :run(parse_count(rounds))
     ["list"] => :list
     ["flashes"] => :flashes(default_flashes)
     ["flashes", count] => :flashes(parse_count(count))

@@ -9,6 +9,9 @@ test parse {
   "add at 99.9999999999" => :add(1, period - 1)
   "remove 4"             => :remove(4, 4)
   "remove 4-9"           => :remove(4, 9)
+  "watch"                => :watch(20)
+  "watch 5"              => :watch(5)
+  "run 50000"            => :run(50_000)
   "list"                 => :list
   "flashes"              => :flashes(10)
   "flashes 3"            => :flashes(3)

@@ -1,5 +1,7 @@
 // Turns the garden into text.
-import ./garden { Flash }
+import ./garden { Flash, Garden }
+import ./spacing { one_percent }
+import ./strip
 import ./timer_queue { Timer }
 import ./timing { Time, period }
 
@@ -12,6 +14,38 @@ pub fn flash_line(flash: Flash) -> Text {
 }
 
 pub fn timer_line(timer: Timer) -> Text { "{in_periods(timer.at)}  lantern {timer.lantern} is due" }
+
+const time_width = 9
+
+pub fn heading() -> Text {
+  "{"time".pad_start(time_width)}  {"one period".pad_end(strip.width)}  off by"
+}
+
+// The time, the strip, and how far the worst gap is from even.
+pub fn row(garden: Garden) -> Text {
+  tenths = garden.now / (period / 10)
+  time = "{tenths / 10}.{tenths % 10}".pad_start(time_width)
+  off_by = if spacing.worst_error(garden) is some(error) {
+    as_percent(error).pad_start(7)
+  } else {
+    ""
+  }
+
+  "{time} |{strip.draw(garden)}|{off_by}"
+}
+
+// It rounds up, so that a gap never looks more even than it is.
+fn as_percent(error: Int) -> Text {
+  tenths = error.ceil_div(one_percent / 10)
+  "{tenths / 10}.{tenths % 10}%"
+}
+
+test as_percent {
+  0               => "0.0%"
+  one_percent     => "1.0%"
+  one_percent + 1 => "1.1%"
+  99 * period     => "9900.0%"
+}
 
 test in_periods {
   0                     => "0.000000000000"

@@ -68,3 +68,8 @@ pub fn Garden.flash(edit self) -> Flash {
   @flash_count += 1
   Flash { lantern: due.lantern, at: due.at, gap: if is_first { none } else { gap } }
 }
+
+// Runs as many flashes as there are lanterns.
+pub fn Garden.run_round(edit self) {
+  for _ in 0..@size() { _ = @flash() }
+}

@@ -8,7 +8,7 @@ import ./command { Mistake }
 import ./session { Session }
 
 // Simulates solar lanterns that nudge their own timers until their flashes are evenly spaced. It
-// reads commands from standard input. Try "add 6; flashes", or "help" for the rest.
+// reads commands from standard input. Try "add 6; watch", or "help" for the rest.
 data Options {
   seed: Int = 1,  // chooses when new lanterns first flash
 }

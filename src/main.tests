@@ -9,6 +9,10 @@ fn output_of(commands: Str, arguments: Str = "") -> Text {
   result.stdout
 }
 
+fn without_strips(output: Str) -> List<Text> {
+  output.lines().filter(line => not line.contains("|")).map(line => "{line}")
+}
+
 fn expect_mistake(commands: Str, message: Str) {
   result = run_command("", input: commands)
   expect result.exit_code == 1 and result.stderr == "lanterns: {message}\n"
@@ -16,7 +20,7 @@ fn expect_mistake(commands: Str, message: Str) {
 
 test "lanterns on the same tick flash by number, and then move apart" with scenarios {
   with_tool(() => {
-    expect output_of("add 2 at 25\nflashes 4; list\n").lines() == [
+    expect without_strips(output_of("add 2 at 25\nflashes 4; list\n")) == [
       "Added lanterns 1-2, making 2.",
       "0.250000000000  lantern 1 flashes",
       "0.250000000000  lantern 2 flashes, after a gap of 0.000000000000",
@@ -28,17 +32,35 @@ test "lanterns on the same tick flash by number, and then move apart" with scena
   })
 }
 
+test "watch draws every round, and run only the last" with scenarios {
+  with_tool(() => {
+    expect output_of("add 2 at 25; watch 3; run 30; remove 1-2").lines() == [
+      "Added lanterns 1-2, making 2.",
+      "      0.0 |...............#............................................| 100.0%",
+      "     time  one period                                                    off by",
+      "      0.2 |...............#............................................| 100.0%",
+      "      1.6 |*1...................................*2.....................|  21.9%",
+      "      2.6 |.....*1..............................*2.....................|   6.3%",
+      "Ran 30 rounds (60 flashes).",
+      "     32.5 |.....*1............................*2.......................|   0.0%",
+      "Removed 2 lanterns, leaving 0.",
+      "     32.5 |............................................................|",
+    ]
+  })
+}
+
 test "a removed lantern's number isn't used again" with scenarios {
   with_tool(() => {
-    expect output_of("add 3 at 0; remove 2-9; add at 50; list; remove 1-4; list").lines() == [
-      "Added lanterns 1-3, making 3.",
-      "Removed 2 lanterns, leaving 1.",
-      "Added lantern 4, making 2.",
-      "0.000000000000  lantern 1 is due",
-      "0.500000000000  lantern 4 is due",
-      "Removed 2 lanterns, leaving 0.",
-      "The garden is empty.",
-    ]
+    expect without_strips(output_of("add 3 at 0; remove 2-9; add at 50; list; remove 1-4; list"))
+      == [
+        "Added lanterns 1-3, making 3.",
+        "Removed 2 lanterns, leaving 1.",
+        "Added lantern 4, making 2.",
+        "0.000000000000  lantern 1 is due",
+        "0.500000000000  lantern 4 is due",
+        "Removed 2 lanterns, leaving 0.",
+        "The garden is empty.",
+      ]
   })
 }
 
@@ -56,7 +78,10 @@ test "a script stops at its first mistake" with scenarios {
       stderr: "lanterns: line 2: can't understand 'dance'. Try help\n",
     }
 
-    expect_mistake("flashes", "line 1: the garden is empty. Add a lantern first")
+    for needs_lanterns in ["flashes", "watch", "run 1"] {
+      expect_mistake(needs_lanterns, "line 1: the garden is empty. Add a lantern first")
+    }
+
     expect_mistake("add 2; remove 1; remove 1", "line 1: no living lantern is numbered 1")
     expect_mistake("remove 3-5", "line 1: no living lantern is numbered 3-5")
   })

@@ -15,15 +15,17 @@ pub fn Session.new(seed: Int) -> Session {
 // Runs a line's commands in turn, as far as the first mistake.
 pub fn Session.run_line(edit self, line: Str) {
   for text in line.split(';') {
-    if command.parse(text) is some(parsed) { @run(parsed) }
+    if command.parse(text) is some(parsed) { @carry_out(parsed) }
     if @has_quit { return }
   }
 }
 
-fn Session.run(edit self, parsed: Command) {
+fn Session.carry_out(edit self, parsed: Command) {
   match parsed {
     :add(count, delay) => @add(count, delay)
     :remove(first, last) => @remove(first, last)
+    :watch(rounds) => @watch(rounds)
+    :run(rounds) => @run(rounds)
     :list => @list()
     :flashes(count) => @flashes(count)
     :help => Console.print(command.help)
@@ -42,6 +44,7 @@ fn Session.add(edit self, count: Count, delay: Delay?) {
   @garden.add(List.filled_by(count, _ => delay else Delay(@rng.below(period))))
   added = if count == 1 { "lantern {first}" } else { "lanterns {first}-{first + count - 1}" }
   Console.print("Added {added}, making {@garden.size()}.")
+  @draw()
 }
 
 fn Session.remove(edit self, first: Lantern, last: Lantern) {
@@ -54,6 +57,24 @@ fn Session.remove(edit self, first: Lantern, last: Lantern) {
   }
 
   Console.print("Removed {removed.with_noun("lantern", "lanterns")}, leaving {@garden.size()}.")
+  @draw()
+}
+
+fn Session.watch(edit self, rounds: Count) {
+  @need_lanterns()
+  Console.print(display.heading())
+  for _ in 0..rounds {
+    @garden.run_round()
+    @draw()
+  }
+}
+
+fn Session.run(edit self, rounds: Count) {
+  @need_lanterns()
+  flashes_before = @garden.flash_count
+  for _ in 0..rounds { @garden.run_round() }
+  Console.print("Ran {@progress_since(flashes_before)}.")
+  @draw()
 }
 
 fn Session.list(self) {
@@ -64,6 +85,14 @@ fn Session.list(self) {
 fn Session.flashes(edit self, count: Count) {
   @need_lanterns()
   for _ in 0..count { Console.print(display.flash_line(@garden.flash())) }
+}
+
+fn Session.draw(self) { Console.print(display.row(@garden)) }
+
+fn Session.progress_since(self, flashes_before: Int) -> Text {
+  flashes = @garden.flash_count - flashes_before
+  rounds = flashes / @garden.size()
+  "{rounds.with_noun("round", "rounds")} ({flashes.with_noun("flash", "flashes")})"
 }
 
 // The clock only moves from flash to flash, so it can't run in an empty garden.
