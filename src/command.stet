@@ -9,6 +9,7 @@ pub type Command =
   | remove(first: Lantern, last: Lantern)
   | watch(rounds: Count)
   | run(rounds: Count)
+  | settle
   | list
   | flashes(Count)
   | help
@@ -23,6 +24,7 @@ pub const help = """
   remove A[-B]     remove lantern A, or all those from A to B
   watch [N]        run N rounds, and draw the strip after each
   run N            run N rounds at full speed, and draw the strip at the end
+  settle           run until every gap is within 1% of even
   list             list the lanterns' timers
   flashes [N]      list the next N flashes as they happen
   help, quit
@@ -47,6 +49,7 @@ pub fn parse(text: Str) -> Command? {
     ["watch"] => :watch(default_rounds)
     ["watch", rounds] => :watch(parse_count(rounds))
     ["run", rounds] => :run(parse_count(rounds))
+    ["settle"] => :settle
     ["list"] => :list
     ["flashes"] => :flashes(default_flashes)
     ["flashes", count] => :flashes(parse_count(count))

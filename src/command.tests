@@ -12,6 +12,7 @@ test parse {
   "watch"                => :watch(20)
   "watch 5"              => :watch(5)
   "run 50000"            => :run(50_000)
+  "settle"               => :settle
   "list"                 => :list
   "flashes"              => :flashes(10)
   "flashes 3"            => :flashes(3)

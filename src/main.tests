@@ -49,6 +49,18 @@ test "watch draws every round, and run only the last" with scenarios {
   })
 }
 
+test "settle draws rounds 1, 2, 4 and so on, and the last" with scenarios {
+  with_tool(() => {
+    expect output_of("add 2 at 25; settle").lines()[3..] == [
+      "      0.2 |...............#............................................| 100.0%",
+      "      1.6 |*1...................................*2.....................|  21.9%",
+      "      3.5 |......*1..........................*2........................|   5.4%",
+      "      7.5 |.....*1............................*2.......................|   0.1%",
+      "Settled after 8 rounds (16 flashes).",
+    ]
+  })
+}
+
 test "a removed lantern's number isn't used again" with scenarios {
   with_tool(() => {
     expect without_strips(output_of("add 3 at 0; remove 2-9; add at 50; list; remove 1-4; list"))
@@ -78,7 +90,7 @@ test "a script stops at its first mistake" with scenarios {
       stderr: "lanterns: line 2: can't understand 'dance'. Try help\n",
     }
 
-    for needs_lanterns in ["flashes", "watch", "run 1"] {
+    for needs_lanterns in ["flashes", "watch", "run 1", "settle"] {
       expect_mistake(needs_lanterns, "line 1: the garden is empty. Add a lantern first")
     }
 

@@ -3,6 +3,7 @@ import random
 import ./command { Command, Count, Mistake }
 import ./display
 import ./garden { Delay, Garden, max_lanterns }
+import ./settling
 import ./timer_queue { Lantern }
 import ./timing { period }
 
@@ -26,6 +27,7 @@ fn Session.carry_out(edit self, parsed: Command) {
     :remove(first, last) => @remove(first, last)
     :watch(rounds) => @watch(rounds)
     :run(rounds) => @run(rounds)
+    :settle => @settle()
     :list => @list()
     :flashes(count) => @flashes(count)
     :help => Console.print(command.help)
@@ -75,6 +77,19 @@ fn Session.run(edit self, rounds: Count) {
   for _ in 0..rounds { @garden.run_round() }
   Console.print("Ran {@progress_since(flashes_before)}.")
   @draw()
+}
+
+// A crowd takes thousands of rounds, so this draws only rounds 1, 2, 4, 8 and so on, and the last.
+fn Session.settle(edit self) {
+  @need_lanterns()
+  flashes_before = @garden.flash_count
+  Console.print(display.heading())
+  settling.settle(edit @garden, (round, so_far) => {
+    if round.is_power_of_two() { Console.print(display.row(so_far)) }
+  })
+
+  @draw()
+  Console.print("Settled after {@progress_since(flashes_before)}.")
 }
 
 fn Session.list(self) {
