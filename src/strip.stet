@@ -38,15 +38,17 @@ fn draw_marks(garden: Garden) -> Text {
   cells.utf8_lossy()
 }
 
-table Bar   | symbol: Str {
-  tiny      | "▁"
-  narrow    | "▂"
-  bit_under | "▃"
-  even      | "▄"
-  bit_over  | "▅"
-  wide      | "▆"
-  very_wide | "▇"
-  huge      | "█"
+// Where gaps share a column, the highest priority shows. A tiny gap outranks a huge one, or a clump
+// would vanish between the huge gaps on either side of it.
+table Bar   | symbol: Str | priority: Int {
+  tiny      | "▁"         | 7
+  narrow    | "▂"         | 4
+  bit_under | "▃"         | 2
+  even      | "▄"         | 0
+  bit_over  | "▅"         | 1
+  wide      | "▆"         | 3
+  very_wide | "▇"         | 5
+  huge      | "█"         | 6
 }
 
 fn bar_for(error: Int) -> Bar {
@@ -59,17 +61,17 @@ fn bar_for(error: Int) -> Bar {
   if error <= 200 * one_percent { :very_wide } else { :huge }
 }
 
-// Each column shows the most uneven gap that touches it, so that no bad gap is hidden.
+// A column is only drawn as even if every gap that touches it is.
 fn draw_bars(garden: Garden) -> Text {
-  var errors = [0; width]
+  var bars = [Bar.even; width]
   for i, gap in spacing.gaps(garden) {
     start = garden.queue.timers[i].at
-    error = spacing.error(gap, garden.size())
+    bar = bar_for(spacing.error(gap, garden.size()))
     for step in 0..=Int(columns_to(start + gap) - columns_to(start)) {
-      edit worst = errors[(column_of(start) + step) % width]
-      if error.abs() > worst.abs() { worst = error }
+      edit shown = bars[(column_of(start) + step) % width]
+      if bar.priority > shown.priority { shown = bar }
     }
   }
 
-  errors.map(error => bar_for(error).symbol).join("")
+  bars.map(bar => bar.symbol).join("")
 }

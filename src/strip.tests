@@ -31,7 +31,11 @@ test "a hole in a crowd stands out, even if it's narrower than a column" {
 
 test "a gap that spans the end of the period is drawn at both ends" {
   crowd = List.filled_by(30, i => Delay(period / 4 + i * period / 116))
-  expect strip_of(crowd) == "█".repeat(16) + "▁".repeat(14) + "█".repeat(30)
+  expect strip_of(crowd) == "█".repeat(15) + "▁".repeat(16) + "█".repeat(29)
+}
+
+test "a crowd on one tick shows as a notch" {
+  expect strip_of(List.filled(50, Delay(period / 2))) == "█".repeat(30) + "▁" + "█".repeat(29)
 }
 
 test bar_for {
