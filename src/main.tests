@@ -1,5 +1,5 @@
 // These tests run the real main on a simulated machine.
-import server/scenarios { CommandResult, run_command, start_command }
+import server/scenarios { CommandResult, becomes_true, run_command, start_command }
 
 fn with_tool(scene: fn()) { scenarios.run(main, autostart: false, scene) }
 
@@ -109,6 +109,26 @@ test "a full garden refuses more lanterns" with scenarios {
 
 test "nothing runs after quit" with scenarios {
   with_tool(() => { expect output_of("quit; add\nadd\n") == "" })
+}
+
+test "at a terminal there's a prompt, and a mistake can be put right" with scenarios {
+  with_tool(() => {
+    process = start_command("", has_terminal: true)
+    expect becomes_true(1s, () => process.terminal_output().ends_with("> "))
+    process.type_text("add 100001\radd 2\rquit\r")
+    expect process.wait_for_exit(1s) == 0
+    expect process.terminal_output().contains("can't space more than")
+    expect process.terminal_output().contains("Added lanterns 1-2, making 2.")
+  })
+}
+
+test "watch is slowed down for a terminal, but not for a pipe" with scenarios {
+  with_tool(() => {
+    expect start_command("", piped_input: "add 3; watch".bytes).wait_for_exit(1s) == 0
+    watched = start_command("", piped_input: "add 3; watch".bytes, has_terminal: true)
+    expect watched.wait_for_exit(1s) is none
+    expect watched.wait_for_exit(1s) == 0
+  })
 }
 
 test "a reader that goes away ends the tool with 141" with scenarios {

@@ -1,5 +1,6 @@
 // Carries out commands on a garden, and prints what happens.
 import random
+import tasks
 import ./command { Command, Count, Mistake }
 import ./display
 import ./garden { Delay, Garden, max_lanterns }
@@ -7,10 +8,13 @@ import ./settling
 import ./timer_queue { Lantern }
 import ./timing { period }
 
-pub type Session { garden: Garden, rng: random.Rng, pub readonly has_quit: Bool }
+// How long each strip of a run is shown to someone who's watching, before the next is drawn.
+const frame_time = 80ms
 
-pub fn Session.new(seed: Int) -> Session {
-  Session { garden: Garden.new(), rng: random.new(seed), has_quit: false }
+pub type Session { garden: Garden, rng: random.Rng, is_watched: Bool, pub readonly has_quit: Bool }
+
+pub fn Session.new(seed: Int, is_watched: Bool) -> Session {
+  Session { garden: Garden.new(), rng: random.new(seed), is_watched, has_quit: false }
 }
 
 // Runs a line's commands in turn, as far as the first mistake.
@@ -67,7 +71,7 @@ fn Session.watch(edit self, rounds: Count) {
   Console.print(display.heading())
   for _ in 0..rounds {
     @garden.run_round()
-    @draw()
+    draw_frame(@garden, @is_watched)
   }
 }
 
@@ -85,7 +89,7 @@ fn Session.settle(edit self) {
   flashes_before = @garden.flash_count
   Console.print(display.heading())
   settling.settle(edit @garden, (round, so_far) => {
-    if round.is_power_of_two() { Console.print(display.row(so_far)) }
+    if round.is_power_of_two() { draw_frame(so_far, @is_watched) }
   })
 
   @draw()
@@ -103,6 +107,11 @@ fn Session.flashes(edit self, count: Count) {
 }
 
 fn Session.draw(self) { Console.print(display.row(@garden)) }
+
+fn draw_frame(garden: Garden, is_watched: Bool) {
+  Console.print(display.row(garden))
+  if is_watched { _ = tasks.sleep(frame_time) }
+}
 
 fn Session.progress_since(self, flashes_before: Int) -> Text {
   flashes = @garden.flash_count - flashes_before
