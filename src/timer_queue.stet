@@ -42,8 +42,15 @@ pub fn TimerQueue.pop(edit self) -> Timer? { @timers.pop_front() }
 pub fn TimerQueue.reschedule(edit self, lantern: Lantern, at: Time) {
   var place = @timers.size - 1
   while @timers[place].lantern != lantern { place -= 1 }
-  if place == @timers.size - 1 { @timers.pop_back() } else { @timers.remove(place) }
-  @push(Timer { at, lantern })
+  moved = Timer { at, lantern }
+
+  // A nudge seldom changes a lantern's turn, so the timer can usually stay at the back.
+  if place == @timers.size - 1 and place > 0 and @timers[place - 1].is_before(moved) {
+    @timers[place] = moved
+  } else {
+    @timers.remove(place)
+    @push(moved)
+  }
 }
 
 // Drops the timers of the lanterns from first to last.
