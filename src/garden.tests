@@ -1,4 +1,5 @@
 import random
+import tasks
 
 // The slow model has no queue. Each lantern keeps its own timer and its own memory, every flash is
 // shown to every lantern, and the next flash is found by scanning them all.
@@ -152,4 +153,16 @@ test "the clock runs on past 64 bits" {
   var garden = Garden { ..Garden.new(), now: start }
   garden.add([0, period / 2])
   expect next_flashes(edit garden, 6)[5] == (2, start + 5 * period / 2)
+}
+
+// Keeping even one byte for each flash would break the limit.
+test "memory doesn't grow with the flashes" {
+  flash_count = tasks.isolated(limits: tasks.Limits { memory: 256 * 1024 }, () => {
+    var garden = Garden.new()
+    garden.add(List.filled(100, Delay(0)))
+    for _ in 0..3000 { garden.run_round() }
+    garden.flash_count
+  })
+
+  expect flash_count == 300_000
 }

@@ -1,0 +1,30 @@
+#!/bin/sh
+# Runs the built program, $PROGRAM, at full size. Each run should take well under a second.
+set -eu
+
+run() { echo "$1" | timeout 20 "$PROGRAM" > out; }
+
+# Expects the last strip to be flat.
+expect_even() { grep '|' out | tail -n 1 | grep -qE '\|(▄){60}\| +(0\.[0-9]|1\.0)%$'; }
+
+# A hundred lanterns run through five million flashes, and end up even.
+run 'add 100; run 50000'
+grep -qF '(5,000,000 flashes)' out
+expect_even
+
+# A crowd that starts on one tick settles, and again after a large hole is made.
+run 'add 200 at 0; settle'
+expect_even
+run 'add 200 at 0; settle; remove 51-150; settle'
+expect_even
+
+# The clock passes 64 bits, and keeps every tick.
+run 'add at 0; run 10000000; list'
+grep -qx '10000000.000000000000  lantern 1 is due' out
+
+# The largest garden, scattered and on one tick. No removed lantern flashes.
+for start in '' 'at 0'; do
+  run "add 100000 $start; run 10; watch 2; remove 2-50000; list; flashes 100002"
+  [ "$(grep -c 'is due' out)" = 50001 ]
+  [ "$(awk '$4 ~ /^flashes/ && ($3 == 1 || $3 > 50000)' out | wc -l)" -eq 100002 ]
+done
