@@ -2,7 +2,7 @@
 //
 // A lantern is its timer, so there's no second list of the living to fall out of step. And since
 // all lanterns see the same flashes, a flash only matters to the lantern that flashed just before.
-import ./timer_queue { Lantern, Timer, TimerQueue }
+import ./timer_queue { Lantern, Timer, TimerQueue, is_earlier }
 import ./timing { Gap, Time, period }
 
 // A nudge of less than a tick is lost. In a much larger garden, those losses could add up around
@@ -25,6 +25,24 @@ pub type Garden {
   pub readonly queue: TimerQueue,
   watcher: Watcher?,
 }
+  // No timer is overdue, and none is more than a period away.
+  claim every timer in @queue.items() { @now <= timer.at <= @now + period }
+  claim every timer in @queue.items() { timer.lantern < @next_lantern }
+  claim if @watcher is some(watcher) { @is_living(watcher.lantern) }
+  // Time never runs backwards.
+  claim every method { @now >= old @now }
+  // A lantern that has been removed never comes back.
+  claim every method {
+    every lantern: Lantern {
+      if (old self).was_removed(lantern) { @was_removed(lantern) }
+    }
+  }
+
+spec fn Garden.is_living(self, lantern: Lantern) -> Bool { @queue.has_lantern(lantern) }
+
+spec fn Garden.was_removed(self, lantern: Lantern) -> Bool {
+  lantern < @next_lantern and not @is_living(lantern)
+}
 
 pub fn Garden.new() -> Garden {
   Garden { now: 0, flash_count: 0, next_lantern: 1, queue: TimerQueue.new(), watcher: none }
@@ -39,6 +57,16 @@ pub fn Garden.room(self) -> Int { max_lanterns - @size() }
 pub fn Garden.add(edit self, delays: [Delay]) {
   require delays.size <= @room()
 
+  // Each new lantern gets the timer that was asked for, and no other timer changes.
+  claim @now == old @now and @next_lantern == old @next_lantern + delays.size
+  claim every i, delay in delays {
+    @queue.has(Timer { at: @now + delay, lantern: old @next_lantern + i })
+  }
+
+  claim every timer: Timer {
+    if timer.lantern < old @next_lantern { @queue.has(timer) == (old @queue).has(timer) }
+  }
+
   timers =
     List.filled_by(delays.size, i => Timer { at: @now + delays[i], lantern: @next_lantern + i })
   @queue.push_all(timers)
@@ -47,6 +75,11 @@ pub fn Garden.add(edit self, delays: [Delay]) {
 
 // Removes the living lanterns that are numbered from first to last.
 pub fn Garden.remove(edit self, first: Lantern, last: Lantern) {
+  claim @now == old @now
+  claim every timer: Timer {
+    @queue.has(timer) == ((old @queue).has(timer) and not (first <= timer.lantern <= last))
+  }
+
   @queue.cancel(first, last)
   if @watcher is some(watcher) and first <= watcher.lantern <= last { @watcher = none }
 }
@@ -54,6 +87,15 @@ pub fn Garden.remove(edit self, first: Lantern, last: Lantern) {
 // Jumps the clock to the next flash.
 pub fn Garden.flash(edit self) -> Flash {
   require @size() > 0
+
+  // The flash is of a living lantern, at its timer's time, and a scan would find none earlier.
+  spec fired = Timer { at: result.at, lantern: result.lantern }
+  claim (old @queue).has(fired)
+  claim every timer in (old @queue).items() { timer == fired or is_earlier(fired, timer) }
+  claim old @now <= result.at and result.at == @now
+
+  // No lantern loses its timer, and none gains one.
+  claim every lantern: Lantern { @is_living(lantern) == (old self).is_living(lantern) }
 
   due = @queue.pop() else panic("a living lantern has a timer")
   gap = Gap(due.at - @now)
@@ -71,5 +113,7 @@ pub fn Garden.flash(edit self) -> Flash {
 
 // Runs as many flashes as there are lanterns.
 pub fn Garden.run_round(edit self) {
+  claim every lantern: Lantern { @is_living(lantern) == (old self).is_living(lantern) }
+
   for _ in 0..@size() { _ = @flash() }
 }

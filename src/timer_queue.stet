@@ -17,18 +17,55 @@ fn Timer.is_before(self, other: Timer) -> Bool {
   @at < other.at or (@at == other.at and @lantern < other.lantern)
 }
 
-pub type TimerQueue { pub readonly timers: Deque<Timer> }
+// The order that the claims ask for. It's kept apart from the code's own comparison.
+pub spec fn is_earlier(a: Timer, b: Timer) -> Bool { (a.at, a.lantern) < (b.at, b.lantern) }
 
-pub fn TimerQueue.new() -> TimerQueue { TimerQueue { timers: Deque() } }
+pub type TimerQueue { pub readonly timers: Deque<Timer> }
+  // No lantern has two timers.
+  claim every j in 0..@timers.size {
+    every i in 0..j { @items()[i].lantern != @items()[j].lantern }
+  }
+  claim every j in 0..@timers.size {
+    every i in 0..j { is_earlier(@items()[i], @items()[j]) }
+  }
+
+pub spec fn TimerQueue.items(self) -> [Timer] { @timers.items() }
+pub spec fn TimerQueue.has(self, timer: Timer) -> Bool { @timers.items().has(timer) }
+
+pub spec fn TimerQueue.has_lantern(self, lantern: Lantern) -> Bool {
+  any timer in @timers.items() { timer.lantern == lantern }
+}
+
+pub fn TimerQueue.new() -> TimerQueue {
+  claim result.timers.size == 0
+
+  TimerQueue { timers: Deque() }
+}
 
 pub fn TimerQueue.push(edit self, timer: Timer) {
+  proved require not @has_lantern(timer.lantern)
+  claim every each: Lantern {
+    @has_lantern(each) == ((old self).has_lantern(each) or each == timer.lantern)
+  }
+
+  claim every each: Timer { @has(each) == ((old self).has(each) or each == timer) }
+
   var place = @timers.size
-  while place > 0 and timer.is_before(@timers[place - 1]) { place -= 1 }
+  while place > 0 and timer.is_before(@timers[place - 1]) {
+    invariant every i in place..@timers.size { is_earlier(timer, @items()[i]) }
+
+    place -= 1
+  }
+
   if place == @timers.size { @timers.push_back(timer) } else { @timers.insert(place, timer) }
 }
 
 // Timers at arbitrary times are far from the back, so pushing many one at a time would be slow.
 pub fn TimerQueue.push_all(edit self, timers: [Timer]) {
+  proved require every timer in timers { not @has_lantern(timer.lantern) }
+  proved require timers.all_distinct(timer => timer.lantern)
+  claim every each: Timer { @has(each) == ((old self).has(each) or timers.has(each)) }
+
   var all = replace(edit @timers, Deque()).into_list()
   all.extend(timers)
   all.sort_with((a, b) => a.is_before(b))
@@ -36,10 +73,26 @@ pub fn TimerQueue.push_all(edit self, timers: [Timer]) {
 }
 
 // Removes and returns the timer that's due first.
-pub fn TimerQueue.pop(edit self) -> Timer? { @timers.pop_front() }
+pub fn TimerQueue.pop(edit self) -> Timer? {
+  claim (result is none) == (old @timers.size == 0)
+  claim if result is some(first) {
+    (old self).has(first)
+      and every each in @items() { is_earlier(first, each) and each.lantern != first.lantern }
+  }
+
+  claim every each: Timer { @has(each) == ((old self).has(each) and result != each) }
+
+  @timers.pop_front()
+}
 
 // Moves a lantern's timer to another time.
 pub fn TimerQueue.reschedule(edit self, lantern: Lantern, at: Time) {
+  proved require @has_lantern(lantern)
+  claim every each: Lantern { @has_lantern(each) == (old self).has_lantern(each) }
+  claim every each: Timer {
+    @has(each) == if each.lantern == lantern { each.at == at } else { (old self).has(each) }
+  }
+
   var place = @timers.size - 1
   while @timers[place].lantern != lantern { place -= 1 }
   moved = Timer { at, lantern }
@@ -55,5 +108,9 @@ pub fn TimerQueue.reschedule(edit self, lantern: Lantern, at: Time) {
 
 // Drops the timers of the lanterns from first to last.
 pub fn TimerQueue.cancel(edit self, first: Lantern, last: Lantern) {
+  claim every each: Timer {
+    @has(each) == ((old self).has(each) and not (first <= each.lantern <= last))
+  }
+
   @timers.retain(timer => timer.lantern < first or timer.lantern > last)
 }
