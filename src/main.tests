@@ -122,6 +122,27 @@ test "at a terminal there's a prompt, and a mistake can be put right" with scena
   })
 }
 
+test "the end of input at a terminal ends the prompt's line" with scenarios {
+  with_tool(() => {
+    process = start_command("", has_terminal: true)
+    process.close_input()
+    expect process.wait_for_exit(1s) == 0
+    expect process.terminal_output().lines().last() == "> "
+    expect process.terminal_output().ends_with("\n")
+  })
+}
+
+test "help has every command, and a bad option exits with 2" with scenarios {
+  with_tool(() => {
+    help = output_of("help")
+    for name in ["add", "remove", "watch", "run", "settle", "list", "flashes", "quit"] {
+      expect help.words().has(name)
+    }
+
+    expect run_command("--seed soon").exit_code == 2
+  })
+}
+
 test "watch is slowed down for a terminal, but not for a pipe" with scenarios {
   with_tool(() => {
     expect start_command("", piped_input: "add 3; watch".bytes).wait_for_exit(1s) == 0
