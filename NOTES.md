@@ -13,3 +13,19 @@
    of its own, and never past it.
 6. Left alone, the garden settles to even gaps, and stays that way.
 7. A hundred lanterns run through several million flashes in seconds, and memory doesn't grow.
+
+## Other rules
+- A garden holds at most 100,000 lanterns. In a much larger one, nudges lost to rounding could keep
+  it from settling.
+- The clock rests on the latest flash, so an empty garden can't be run.
+- A new lantern counts the garden's latest flash as seen. The very first flash has none before it,
+  and isn't nudged.
+- A flash that was seen still counts if its lantern is then removed.
+- A lantern that sees no other flash before its own next one isn't nudged.
+- Lanterns are numbered from 1, and a number is never used again.
+- `settle` stops after two rounds in a row of even gaps, so it always runs at least two.
+- "Off by" is measured between the pending timers, and is rounded up.
+- Removing a range skips the numbers that aren't living, and is a mistake if none is.
+- A mistake changes nothing, and drops the rest of its line. At a prompt, the session goes on.
+- On a terminal, `watch` and `settle` pause for 80 ms after each strip.
+- The seed is 1 unless it's given, so the same commands always give the same output.
