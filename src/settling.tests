@@ -77,3 +77,41 @@ test "rounding can't stall the largest garden outside the tolerance" {
   expect timing.nudge(0, 3) > 0 and timing.nudge(3, 0) < 0
   expect spacing.error(Gap(period / max_lanterns + max_lanterns), max_lanterns) <= spacing.tolerance
 }
+
+fn evenly(count: Size) -> List<Delay> { List.filled_by(count, i => Delay(i * period / count)) }
+
+// One lantern more makes a few gaps much too narrow, and the rest only a little too wide. One fewer
+// does the opposite. So one side of the tolerance is met well before the other.
+test "it waits for the narrow gaps by a newcomer, and the wide ones by a hole" {
+  var garden = Garden.new()
+  garden.add(evenly(100))
+  settle_and_check(edit garden)
+  if each(true, false) { garden.add([period / 3]) } else { garden.remove(40, 40) }
+  settle_and_check(edit garden)
+}
+
+// Two lanterns, each of whose gaps is `off` ticks from even.
+fn pair_off_by(off: Int) -> Garden {
+  var garden = Garden.new()
+  garden.add([0, Delay(period / 2 + off)])
+  garden
+}
+
+test "a gap that's off by exactly 1% is even, and one tick more either way isn't" {
+  side = each(-1, 1)
+  var inside = pair_off_by(side * period / 200), outside = pair_off_by(side * (period / 200 + 1))
+  expect is_next_round_even(edit inside)
+  expect not is_next_round_even(edit outside)
+}
+
+// The first round sees nine gaps that are 1% too wide, but not the tenth, which is 9% too narrow.
+test "it stops at the first two even rounds in a row, and not at two that are apart" {
+  var garden = Garden.new()
+  garden.add(List.filled_by(10, i => Delay(i * 101 * period / 1000)))
+  var replay = copy garden
+  settle_and_check(edit garden)
+
+  rounds = List.filled_by(garden.flash_count / 10, _ => is_next_round_even(edit replay))
+  expect rounds.size > 3
+  expect rounds == [true] + List.filled(rounds.size - 3, false) + [true, true]
+}
