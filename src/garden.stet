@@ -28,7 +28,11 @@ pub type Garden {
   // No timer is overdue, and none is more than a period away.
   claim every timer in @queue.items() { @now <= timer.at <= @now + period }
   claim every timer in @queue.items() { timer.lantern < @next_lantern }
-  claim if @watcher is some(watcher) { @is_living(watcher.lantern) }
+  // The watcher flashed just now, and hasn't been nudged yet.
+  claim if @watcher is some(watcher) {
+    @queue.has(Timer { at: @now + period, lantern: watcher.lantern })
+  }
+  claim @flash_count >= 0
   // Time never runs backwards.
   claim every method { @now >= old @now }
   // A lantern that has been removed never comes back.
@@ -44,7 +48,18 @@ spec fn Garden.was_removed(self, lantern: Lantern) -> Bool {
   lantern < @next_lantern and not @is_living(lantern)
 }
 
+// Whether a lantern that saw these three flashes may move its timer by `shift` ticks. It goes three
+// quarters of the way to the midpoint of the other two, and any part of a tick is dropped. This is
+// worked out from the times, apart from the code's own gaps and `timing.nudge`.
+spec fn is_nudge(previous: Int, own: Int, following: Int, shift: Int) -> Bool {
+  twice_the_way = previous + following - 2 * own
+  shortfall = 3 * twice_the_way - 8 * shift
+  if twice_the_way >= 0 { 0 <= shortfall < 8 } else { -8 < shortfall <= 0 }
+}
+
 pub fn Garden.new() -> Garden {
+  claim result.size() == 0 and result.now == 0 and result.flash_count == 0
+
   Garden { now: 0, flash_count: 0, next_lantern: 1, queue: TimerQueue.new(), watcher: none }
 }
 
@@ -67,6 +82,8 @@ pub fn Garden.add(edit self, delays: [Delay]) {
     if timer.lantern < old @next_lantern { @queue.has(timer) == (old @queue).has(timer) }
   }
 
+  claim @watcher == old @watcher and @flash_count == old @flash_count
+
   timers =
     List.filled_by(delays.size, i => Timer { at: @now + delays[i], lantern: @next_lantern + i })
   @queue.push_all(timers)
@@ -79,6 +96,11 @@ pub fn Garden.remove(edit self, first: Lantern, last: Lantern) {
   claim every timer: Timer {
     @queue.has(timer) == ((old @queue).has(timer) and not (first <= timer.lantern <= last))
   }
+
+  // The watcher goes on watching, unless it was removed.
+  claim @flash_count == old @flash_count
+  claim @watcher
+    == if old @watcher is some(watcher) and @is_living(watcher.lantern) { watcher } else { none }
 
   @queue.cancel(first, last)
   if @watcher is some(watcher) and first <= watcher.lantern <= last { @watcher = none }
@@ -96,6 +118,29 @@ pub fn Garden.flash(edit self) -> Flash {
 
   // No lantern loses its timer, and none gains one.
   claim every lantern: Lantern { @is_living(lantern) == (old self).is_living(lantern) }
+  claim @size() == (old self).size()
+
+  // It reports the time since the flash before, if there was one.
+  claim @flash_count == old @flash_count + 1
+  claim if result.gap is some(gap) {
+    old @flash_count > 0 and gap == result.at - old @now
+  } else {
+    old @flash_count == 0
+  }
+
+  // The lantern that flashed now watches for the next flash, unless it saw none before its own.
+  claim @watcher == result.gap.map(gap => Watcher { lantern: result.lantern, gap_before: gap })
+
+  // It's due a period later, the one that was watching is nudged, and the rest stay as they were.
+  claim every timer in @queue.items() {
+    if timer.lantern == result.lantern {
+      timer.at == result.at + period
+    } else if old @watcher is some(watcher) and watcher.lantern == timer.lantern {
+      is_nudge(old @now - watcher.gap_before, old @now, result.at, timer.at - (old @now + period))
+    } else {
+      (old @queue).has(timer)
+    }
+  }
 
   due = @queue.pop() else panic("a living lantern has a timer")
   gap = Gap(due.at - @now)
@@ -114,6 +159,7 @@ pub fn Garden.flash(edit self) -> Flash {
 // Runs as many flashes as there are lanterns.
 pub fn Garden.run_round(edit self) {
   claim every lantern: Lantern { @is_living(lantern) == (old self).is_living(lantern) }
+  claim @flash_count == old @flash_count + @size()
 
   for _ in 0..@size() { _ = @flash() }
 }

@@ -49,6 +49,7 @@ pub fn TimerQueue.push(edit self, timer: Timer) {
   }
 
   claim every each: Timer { @has(each) == ((old self).has(each) or each == timer) }
+  claim @timers.size == old @timers.size + 1
 
   var place = @timers.size
   while place > 0 and timer.is_before(@timers[place - 1]) {
@@ -81,6 +82,7 @@ pub fn TimerQueue.pop(edit self) -> Timer? {
   }
 
   claim every each: Timer { @has(each) == ((old self).has(each) and result != each) }
+  claim if result is some(first) { old @items() == [first] + @items() }
 
   @timers.pop_front()
 }
@@ -88,6 +90,7 @@ pub fn TimerQueue.pop(edit self) -> Timer? {
 // Moves a lantern's timer to another time.
 pub fn TimerQueue.reschedule(edit self, lantern: Lantern, at: Time) {
   proved require @has_lantern(lantern)
+  claim @timers.size == old @timers.size
   claim every each: Lantern { @has_lantern(each) == (old self).has_lantern(each) }
   claim every each: Timer {
     @has(each) == if each.lantern == lantern { each.at == at } else { (old self).has(each) }
