@@ -16,14 +16,14 @@ pub type Delay = Int where 0 <= it < period
 pub data Flash { lantern: Lantern, at: Time, gap: Gap? }
 
 // The lantern that flashed last, which is watching for the flash after its own.
-type Watcher { lantern: Lantern, gap_before: Gap }
+pub data Watcher { lantern: Lantern, gap_before: Gap }
 
 pub type Garden {
   pub readonly now: Time,  // The time of the latest flash, or 0 before the first.
   pub readonly flash_count: Int,
   pub readonly next_lantern: Lantern,  // Numbers are never used again.
   pub readonly queue: TimerQueue,
-  watcher: Watcher?,
+  pub readonly watcher: Watcher?,
 }
   // No timer is overdue, and none is more than a period away.
   claim every timer in @queue.items() { @now <= timer.at <= @now + period }
@@ -55,6 +55,17 @@ spec fn is_nudge(previous: Int, own: Int, following: Int, shift: Int) -> Bool {
   twice_the_way = previous + following - 2 * own
   shortfall = 3 * twice_the_way - 8 * shift
   if twice_the_way >= 0 { 0 <= shortfall < 8 } else { -8 < shortfall <= 0 }
+}
+
+// Whether `timer` is right for its lantern once `fired` has gone off in this garden.
+pub spec fn Garden.flash_leaves(self, fired: Timer, timer: Timer) -> Bool {
+  if timer.lantern == fired.lantern {
+    timer.at == fired.at + period
+  } else if @watcher is some(watcher) and watcher.lantern == timer.lantern {
+    is_nudge(@now - watcher.gap_before, @now, fired.at, timer.at - (@now + period))
+  } else {
+    @queue.has(timer)
+  }
 }
 
 pub fn Garden.new() -> Garden {
@@ -132,15 +143,7 @@ pub fn Garden.flash(edit self) -> Flash {
   claim @watcher == result.gap.map(gap => Watcher { lantern: result.lantern, gap_before: gap })
 
   // It's due a period later, the one that was watching is nudged, and the rest stay as they were.
-  claim every timer in @queue.items() {
-    if timer.lantern == result.lantern {
-      timer.at == result.at + period
-    } else if old @watcher is some(watcher) and watcher.lantern == timer.lantern {
-      is_nudge(old @now - watcher.gap_before, old @now, result.at, timer.at - (old @now + period))
-    } else {
-      (old @queue).has(timer)
-    }
-  }
+  claim every timer in @queue.items() { (old self).flash_leaves(fired, timer) }
 
   due = @queue.pop() else panic("a living lantern has a timer")
   gap = Gap(due.at - @now)

@@ -1,6 +1,8 @@
 // Runs a garden until it has settled.
+import ./evenness { is_after_even_run, is_settled }
 import ./garden { Garden }
 import ./spacing
+import ./turns
 
 // One even round isn't enough, since a nudge from before it may still be on its way. After two,
 // every later gap is a weighted average of gaps that were even.
@@ -10,8 +12,16 @@ const even_rounds_needed = 2
 pub fn settle(edit garden: Garden, on_round: fn(Int, Garden)) {
   require garden.size() > 0
 
+  // If it returns, the garden has settled. That it does return is only tested.
+  claim is_settled(garden) and garden.flash_count > 0
+  claim garden.size() == (old garden).size()
+
   var rounds = 0, even_rounds = 0
   loop {
+    invariant garden.size() == (old garden).size() and 0 <= even_rounds < 2
+    invariant even_rounds == 0
+      or (garden.flash_count > 0 and is_after_even_run(garden, garden.size() - 1))
+
     even_rounds = if is_next_round_even(edit garden) { even_rounds + 1 } else { 0 }
     if even_rounds == even_rounds_needed { return }
     rounds += 1
@@ -21,12 +31,32 @@ pub fn settle(edit garden: Garden, on_round: fn(Int, Garden)) {
 
 // Runs a round, and returns whether the gap before each of its flashes was within the tolerance.
 fn is_next_round_even(edit garden: Garden) -> Bool {
+  proved require garden.size() > 0
+  spec size = (old garden).size()
+  claim garden.size() == size and garden.flash_count == old garden.flash_count + size
+
+  // The garden's very first flash has no gap, so one round may be a flash short.
+  claim if result { is_after_even_run(garden, size - 1) }
+  spec follows_even_round = old garden.flash_count > 0 and is_after_even_run(old garden, size - 1)
+  claim if result and follows_even_round { is_settled(garden) }
+
   count = garden.size()
   var is_even = true
-  for _ in 0..count {
+  for done in 0..count {
+    invariant garden.size() == count and garden.flash_count == old garden.flash_count + done
+    invariant if is_even { is_after_even_run(garden, done - 1) }
+    invariant if is_even and follows_even_round { is_after_even_run(garden, count - 1 + done) }
+
+    spec before = garden
     flash = garden.flash()
+    prove turns.is_one_flash(before, garden)
     if flash.gap is some(gap) and spacing.error(gap, count).abs() > spacing.tolerance {
       is_even = false
+    }
+
+    proof if is_even and before.flash_count > 0 {
+      evenness.run_grows(before, garden, done - 1)
+      if follows_even_round { evenness.run_grows(before, garden, count - 1 + done) }
     }
   }
 
