@@ -1,5 +1,4 @@
-// Says what it is for a garden to have settled, and proves that it then stays so. Nothing here
-// runs.
+// Says when a garden has settled, and proves that it then stays so. Nothing here runs.
 //
 // A lantern's next gap is a weighted average of three gaps that were just seen. So each even flash
 // leaves one more even gap at the back of the queue, until there are no others.
@@ -48,6 +47,7 @@ proof fn between_is_even(a: Int, between: Int, b: Int, count: Int) {
   claim is_even(between, count)
 }
 
+// A flash that follows an even gap makes the run one longer.
 pub proof fn run_grows(before: Garden, after: Garden, run: Int) {
   require is_one_flash(before, after), is_after_even_run(before, run)
   require before.flash_count > 0, is_even(after.now - before.now, before.size())
@@ -56,27 +56,20 @@ pub proof fn run_grows(before: Garden, after: Garden, run: Int) {
   count = before.size()
   last = count - 1
   gap = after.now - before.now
-  prove gap > 0
   if count > 1 {
+    // The lantern that flashed goes to the back, and the other gaps each move up a place.
     turns.gets_in_turn(before, after)
     if run >= 1 and before.watcher is some(watcher) {
       turns.keeps_turns(before, after)
+
+      // The nudge is at most half of the difference between two even gaps, so twice the nudge
+      // leaves each of them even.
       shift = after.queue.items()[last - 1].at - (before.now + period)
       between_is_even(watcher.gap_before, gap - 2 * shift, gap, count)
       between_is_even(watcher.gap_before, watcher.gap_before + 2 * shift, gap, count)
-      prove gap_ahead_of(after, last) == gap - shift
       prove gap_ahead_of(after, last - 1) == gap_ahead_of(before, last) + shift
       prove every place in 0..last - 1 {
         gap_ahead_of(after, place) == gap_ahead_of(before, place + 1)
-      }
-
-      if run >= 2 {
-        between_is_even(
-          2 * gap_ahead_of(before, last) - watcher.gap_before,
-          gap_ahead_of(after, last - 1),
-          watcher.gap_before + 2 * shift,
-          count,
-        )
       }
     }
   }
@@ -96,7 +89,6 @@ pub fn stays_settled(take garden: Garden, flashes: Int) -> ProofOnly<Bool> {
     spec before = garden
     flash = garden.flash()
     prove is_one_flash(before, garden)
-    prove flash.at - before.now == gap_ahead_of(before, 0)
     proof run_grows(before, garden, count + 1)
     spec were_even = were_even and is_even(flash.at - before.now, count)
   }
@@ -112,11 +104,6 @@ pub proof fn looks_even(garden: Garden) {
   }
 
   count = garden.size()
-  if count > 1 and garden.watcher is some(watcher) {
-    gap = gap_ahead_of(garden, count - 1)
-    between_is_even(watcher.gap_before, gap, 2 * gap - watcher.gap_before, count)
-  }
-
   prove every place in 0..count { is_even(gap_ahead_of(garden, place), count) }
   if spacing.gaps(garden) returns gaps {
     prove gaps.size == count and every i in 0..count {

@@ -35,7 +35,7 @@ fn is_next_round_even(edit garden: Garden) -> Bool {
   spec size = (old garden).size()
   claim garden.size() == size and garden.flash_count == old garden.flash_count + size
 
-  // The garden's very first flash has no gap, so one round may be a flash short.
+  // The garden's very first flash has no gap, so a round's run may be a flash short.
   claim if result { is_after_even_run(garden, size - 1) }
   spec follows_even_round = old garden.flash_count > 0 and is_after_even_run(old garden, size - 1)
   claim if result and follows_even_round { is_settled(garden) }
@@ -54,6 +54,7 @@ fn is_next_round_even(edit garden: Garden) -> Bool {
       is_even = false
     }
 
+    // An even gap lengthens this round's run, and the one that began in the round before.
     proof if is_even and before.flash_count > 0 {
       evenness.run_grows(before, garden, done - 1)
       if follows_even_round { evenness.run_grows(before, garden, count - 1 + done) }

@@ -37,12 +37,6 @@ pub proof fn gets_in_turn(before: Garden, after: Garden) {
   require is_one_flash(before, after), after.now > before.now
   require before.size() > 1, before.flash_count > 0
   claim is_in_turn(after)
-
-  fired = before.queue.items()[0]
-  prove after.queue.has_lantern(fired.lantern)
-  prove every timer in after.queue.items() {
-    timer.lantern == fired.lantern or 2 * (after.now + period - timer.at) >= after.now - before.now
-  }
 }
 
 // From then on, such a flash moves each timer up one place, and no lantern overtakes another.
