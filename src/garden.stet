@@ -42,10 +42,18 @@ pub type Garden {
     }
   }
 
-spec fn Garden.is_living(self, lantern: Lantern) -> Bool { @queue.has_lantern(lantern) }
+pub spec fn Garden.is_living(self, lantern: Lantern) -> Bool { @queue.has_lantern(lantern) }
 
-spec fn Garden.was_removed(self, lantern: Lantern) -> Bool {
+pub spec fn Garden.was_removed(self, lantern: Lantern) -> Bool {
   lantern < @next_lantern and not @is_living(lantern)
+}
+
+// It has the lanterns that it had before, and its clock hasn't gone back.
+pub spec fn Garden.ran_on_from(self, before: Garden) -> Bool {
+  @now >= before.now
+    and @next_lantern == before.next_lantern
+    and @size() == before.size()
+    and every lantern: Lantern { @is_living(lantern) == before.is_living(lantern) }
 }
 
 // Whether a lantern that saw these three flashes may move its timer by `shift` ticks. It goes three
@@ -112,6 +120,9 @@ pub fn Garden.remove(edit self, first: Lantern, last: Lantern) {
   claim @flash_count == old @flash_count
   claim @watcher
     == if old @watcher is some(watcher) and @is_living(watcher.lantern) { watcher } else { none }
+
+  // If none of them was living, nothing changes.
+  claim if @size() == (old self).size() { self == old self }
 
   @queue.cancel(first, last)
   if @watcher is some(watcher) and first <= watcher.lantern <= last { @watcher = none }

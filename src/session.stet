@@ -3,6 +3,7 @@ import random
 import tasks
 import ./command { Command, Count, Mistake }
 import ./display
+import ./evenness
 import ./garden { Delay, Garden, max_lanterns }
 import ./settling
 import ./timer_queue { Lantern }
@@ -12,6 +13,13 @@ import ./timing { period }
 const frame_time = 80ms
 
 pub type Session { garden: Garden, rng: random.Rng, is_watched: Bool, pub readonly has_quit: Bool }
+  // The garden's own claims wouldn't stop a command from swapping it for a new or an earlier one.
+  claim every method { @garden.now >= old @garden.now }
+  claim every method {
+    every lantern: Lantern {
+      if (old @garden).was_removed(lantern) { @garden.was_removed(lantern) }
+    }
+  }
 
 pub fn Session.new(seed: Int, is_watched: Bool) -> Session {
   Session { garden: Garden.new(), rng: random.new(seed), is_watched, has_quit: false }
@@ -26,6 +34,11 @@ pub fn Session.run_line(edit self, line: Str) {
 }
 
 fn Session.carry_out(edit self, parsed: Command) {
+  // A mistake changes nothing.
+  claim if fails {
+    @garden == old @garden and identical(@rng, old @rng) and @has_quit == old @has_quit
+  }
+
   match parsed {
     :add(count, delay) => @add(count, delay)
     :remove(first, last) => @remove(first, last)
@@ -54,6 +67,13 @@ fn Session.add(edit self, count: Count, delay: Delay?) {
 }
 
 fn Session.remove(edit self, first: Lantern, last: Lantern) {
+  // It's a mistake only if none of them is living. Either way, none is afterwards.
+  claim fails == not any timer in (old @garden).queue.items() { first <= timer.lantern <= last }
+  claim every lantern: Lantern {
+    @garden.is_living(lantern)
+      == ((old @garden).is_living(lantern) and not (first <= lantern <= last))
+  }
+
   size_before = @garden.size()
   @garden.remove(first, last)
   removed = size_before - @garden.size()
@@ -85,6 +105,8 @@ fn Session.run(edit self, rounds: Count) {
 
 // A crowd takes thousands of rounds, so this draws only rounds 1, 2, 4, 8 and so on, and the last.
 fn Session.settle(edit self) {
+  claim if (old @garden).size() > 0 { succeeds and evenness.is_settled(@garden) } else { fails }
+
   @need_lanterns()
   flashes_before = @garden.flash_count
   Console.print(display.heading())

@@ -14,11 +14,11 @@ pub fn settle(edit garden: Garden, on_round: fn(Int, Garden)) {
 
   // If it returns, the garden has settled. That it does return is only tested.
   claim is_settled(garden) and garden.flash_count > 0
-  claim garden.size() == (old garden).size()
+  claim garden.ran_on_from(old garden)
 
   var rounds = 0, even_rounds = 0
   loop {
-    invariant garden.size() == (old garden).size() and 0 <= even_rounds < 2
+    invariant garden.ran_on_from(old garden) and 0 <= even_rounds < 2
     invariant even_rounds == 0
       or (garden.flash_count > 0 and is_after_even_run(garden, garden.size() - 1))
 
@@ -33,7 +33,7 @@ pub fn settle(edit garden: Garden, on_round: fn(Int, Garden)) {
 fn is_next_round_even(edit garden: Garden) -> Bool {
   proved require garden.size() > 0
   spec size = (old garden).size()
-  claim garden.size() == size and garden.flash_count == old garden.flash_count + size
+  claim garden.ran_on_from(old garden) and garden.flash_count == old garden.flash_count + size
 
   // The garden's very first flash has no gap, so a round's run may be a flash short.
   claim if result { is_after_even_run(garden, size - 1) }
@@ -43,7 +43,7 @@ fn is_next_round_even(edit garden: Garden) -> Bool {
   count = garden.size()
   var is_even = true
   for done in 0..count {
-    invariant garden.size() == count and garden.flash_count == old garden.flash_count + done
+    invariant garden.ran_on_from(old garden) and garden.flash_count == old garden.flash_count + done
     invariant if is_even { is_after_even_run(garden, done - 1) }
     invariant if is_even and follows_even_round { is_after_even_run(garden, count - 1 + done) }
 
