@@ -62,6 +62,13 @@ test "settle draws rounds 1, 2, 4 and so on, and the last" with scenarios {
   })
 }
 
+test "settle counts its own rounds, and runs two in a garden that has settled" with scenarios {
+  with_tool(() => {
+    expect output_of("add 2 at 25; settle; settle")
+      .ends_with("Settled after 2 rounds (4 flashes).\n")
+  })
+}
+
 test "a removed lantern's number isn't used again" with scenarios {
   with_tool(() => {
     expect without_strips(output_of("add 3 at 0; remove 2-9; add at 50; list; remove 1-4; list"))
@@ -108,6 +115,10 @@ test "a full garden refuses more lanterns" with scenarios {
   })
 }
 
+test "a blank command is skipped" with scenarios {
+  with_tool(() => { expect output_of("; add;; ;list;") == output_of("add\nlist") })
+}
+
 test "nothing runs after quit" with scenarios {
   with_tool(() => { expect output_of("quit; add\nadd\n") == "" })
 }
@@ -120,6 +131,27 @@ test "at a terminal there's a prompt, and a mistake can be put right" with scena
     expect process.wait_for_exit(1s) == 0
     expect process.terminal_output().contains("can't space more than")
     expect process.terminal_output().contains("Added lanterns 1-2, making 2.")
+  })
+}
+
+test "a mistake at a prompt keeps the start of its line, and drops the rest" with scenarios {
+  with_tool(() => {
+    process = start_command("", has_terminal: true)
+    process.type_text("add 2; remove 9; add 5\radd\rquit\r")
+    expect process.wait_for_exit(1s) == 0
+    expect process.terminal_output().contains("Added lantern 3, making 3.")
+  })
+}
+
+test "with either end piped, there's no prompt and a mistake ends the run" with scenarios {
+  with_tool(() => {
+    piped_in = start_command("", piped_input: "dance\n".bytes, has_terminal: true)
+    piped_out = start_command("", has_piped_output: true, has_terminal: true)
+    piped_out.type_text("dance\r")
+    for process in [piped_in, piped_out] {
+      expect process.wait_for_exit(1s) == 1
+      expect not process.stdout().contains("> ")
+    }
   })
 }
 
@@ -150,6 +182,14 @@ test "watch is slowed down for a terminal, but not for a pipe" with scenarios {
     watched = start_command("", piped_input: "add 3; watch".bytes, has_terminal: true)
     expect watched.wait_for_exit(1s) is none
     expect watched.wait_for_exit(1s) == 0
+  })
+}
+
+test "on a terminal, settle pauses for 80 ms after rounds 1, 2 and 4" with scenarios {
+  with_tool(() => {
+    watched = start_command("", piped_input: "add 2 at 25; settle".bytes, has_terminal: true)
+    expect watched.wait_for_exit(230ms) is none
+    expect watched.wait_for_exit(20ms) == 0
   })
 }
 

@@ -23,6 +23,22 @@ test "an even crowd is flat" {
   expect strip_of(evenly(each(21, 60, 1000))) == "▄".repeat(60)
 }
 
+test "twenty lanterns are still drawn as marks" {
+  expect strip_of(evenly(20)) == "*1.*2.*3.*4.*5.*6.*7.*8.*9.*10*11*12*13*14*15*16*17*18*19*20"
+}
+
+// One gap is off by about this percentage. The other 999 make up for it, and still count as even.
+test "one gap that's over 1% off shows, though it shares its column with even ones" {
+  (percent, bar) =
+    each((-60, "▁"), (-20, "▂"), (-2, "▃"), (2, "▅"), (20, "▆"), (60, "▇"), (300, "█"))
+  change = percent * period / 100_000
+  delays = List.filled_by(1000, i => {
+    Delay(i * (period - change) / 1000 + if i > 505 { change } else { 0 })
+  })
+
+  expect strip_of(delays) == "▄".repeat(30) + bar + "▄".repeat(29)
+}
+
 test "a hole in a crowd stands out, even if it's narrower than a column" {
   var delays = evenly(1000)
   delays.remove(505)

@@ -10,4 +10,10 @@ echo 'remove 1' | "$PROGRAM" > out 2> err || code=$?
 [ "$code" = 1 ]
 grep -qF 'no living lantern' err
 
+# A folder is input that can't be read.
+code=0
+"$PROGRAM" < . > out 2> err || code=$?
+[ "$code" = 2 ]
+grep -q '^lanterns: ' err
+
 "$PROGRAM" --help | grep -q usage
