@@ -61,12 +61,14 @@ pub proof fn run_grows(before: Garden, after: Garden, run: Int) {
     turns.gets_in_turn(before, after)
     if run >= 1 and before.watcher is some(watcher) {
       turns.keeps_turns(before, after)
+      shift = after.queue.items()[last - 1].at - (before.now + period)
 
       // The nudge is at most half of the difference between two even gaps, so twice the nudge
       // leaves each of them even.
-      shift = after.queue.items()[last - 1].at - (before.now + period)
       between_is_even(watcher.gap_before, gap - 2 * shift, gap, count)
       between_is_even(watcher.gap_before, watcher.gap_before + 2 * shift, gap, count)
+
+      // The old watcher's gap has now had its second nudge.
       prove gap_ahead_of(after, last - 1) == gap_ahead_of(before, last) + shift
       prove every place in 0..last - 1 {
         gap_ahead_of(after, place) == gap_ahead_of(before, place + 1)

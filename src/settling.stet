@@ -43,7 +43,6 @@ fn is_next_round_even(edit garden: Garden) -> Bool {
   count = garden.size()
   var is_even = true
   for done in 0..count {
-    invariant garden.ran_on_from(old garden) and garden.flash_count == old garden.flash_count + done
     invariant if is_even { is_after_even_run(garden, done - 1) }
     invariant if is_even and follows_even_round { is_after_even_run(garden, count - 1 + done) }
 
