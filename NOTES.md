@@ -27,5 +27,7 @@
 - "Off by" is measured between the pending timers, and is rounded up.
 - Removing a range skips the numbers that aren't living, and is a mistake if none is.
 - A mistake changes nothing, and drops the rest of its line. At a prompt, the session goes on.
+- A blank command is skipped.
+- There's a prompt only if both the input and the output are a terminal.
 - On a terminal, `watch` and `settle` pause for 80 ms after each strip.
 - The seed is 1 unless it's given, so the same commands always give the same output.
