@@ -1,5 +1,6 @@
 // Carries out commands on a garden, and prints what happens.
 import random
+import system { Stdout }
 import tasks
 import ./command { Command, Count, Mistake }
 import ./display
@@ -38,6 +39,9 @@ fn Session.carry_out(edit self, parsed: Command) {
   claim if fails {
     @garden == old @garden and identical(@rng, old @rng) and @has_quit == old @has_quit
   }
+
+  // None of its output is left in a buffer, where Ctrl-C during a later command would lose it.
+  claim after Console.print(_) returned _ { Stdout.flush called }
 
   match parsed {
     :add(count, delay) => @add(count, delay)
@@ -131,6 +135,9 @@ fn Session.flashes(edit self, count: Count) {
 fn Session.draw(self) { Console.print(display.row(@garden)) }
 
 fn draw_frame(garden: Garden, is_watched: Bool) {
+  // It's written out at once, since the next strip may be hours away.
+  claim after Console.print(_) returned _ { Stdout.flush called }
+
   Console.print(display.row(garden))
   if is_watched { _ = tasks.sleep(frame_time) }
 }
