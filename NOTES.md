@@ -30,4 +30,6 @@
 - A blank command is skipped.
 - There's a prompt only if both the input and the output are a terminal.
 - On a terminal, `watch` and `settle` pause for 80 ms after each strip.
+- Output to a file or a pipe is written out after each command, and after each strip of `watch` and
+  `settle`. So Ctrl-C loses nothing that a finished command printed.
 - The seed is 1 unless it's given, so the same commands always give the same output.

@@ -54,6 +54,8 @@ fn Session.carry_out(edit self, parsed: Command) {
     :help => Console.print(command.help)
     :quit => @has_quit = true
   }
+
+  flush()
 }
 
 fn Session.add(edit self, count: Count, delay: Delay?) {
@@ -139,8 +141,12 @@ fn draw_frame(garden: Garden, is_watched: Bool) {
   claim after Console.print(_) returned _ { Stdout.flush called }
 
   Console.print(display.row(garden))
+  flush()
   if is_watched { _ = tasks.sleep(frame_time) }
 }
+
+// If output is lost, the runtime says so and exits with 101.
+fn flush() { _ = Stdout.flush() }
 
 fn Session.progress_since(self, flashes_before: Int) -> Text {
   flashes = @garden.flash_count - flashes_before

@@ -6,7 +6,7 @@ Silence is Console {
   fn line(self, _line: LogLine) {}
 }
 
-with Console = Silence {}
+with Console = Silence {}, Stdout = system.FakeStdout.new()
 
 // The ticks until each lantern's next flash, in order of number.
 fn Session.delays(self) -> List<Int> {
