@@ -107,6 +107,15 @@ test "a script stops at its first mistake" with scenarios {
   })
 }
 
+test "a number that's in range but is refused gets the real reason" with scenarios {
+  with_tool(() => {
+    third = run_command("", input: "add at 33.333333333333336")
+    expect third.exit_code == 1 and third.stderr.contains("at most 10 decimal places")
+    crowd = run_command("", input: "add 1,000")
+    expect crowd.exit_code == 1 and crowd.stderr.contains("in digits alone")
+  })
+}
+
 test "a full garden refuses more lanterns" with scenarios {
   message = "the clock can't space more than 100,000 lanterns"
   with_tool(() => {
