@@ -33,3 +33,43 @@ test "a delay is less than a period, and a whole number of ticks" {
 test "a range has both ends, in order" {
   expect parse("remove {each("", "3-", "-3", "7-3", "1-2-3", "1 2")}") fails Mistake { .. }
 }
+
+type Digit = Int where 0 <= it <= 9
+type WholePercent = Int where 0 <= it <= 99
+
+fn spelled(digits: [Digit]) -> Text { digits.map(digit => "{digit}").join("") }
+
+fn reason_for_refusing(text: Str) -> Text {
+  _ = parse(text) catch mistake { return mistake.message }
+  panic("it was accepted")
+}
+
+test "a percentage in range is read to the tick, or is told that it has too many places" (
+  whole: WholePercent,
+  places: [Digit; 10],
+  further: List<Digit>,
+) {
+  text = "add at {whole}.{spelled(places)}{spelled(further)}{each("", "%")}"
+  if further.all(digit => digit == 0) {
+    var ticks: Int = whole
+    for digit in places { ticks = 10 * ticks + digit }
+    expect parse(text) == :add(1, Delay(ticks))
+  } else {
+    expect reason_for_refusing(text).contains("at most 10 decimal places")
+  }
+}
+
+test "a count in range is read in digits, and otherwise is told to use them" (count: Count) {
+  (name, expected) = each(
+    ("add", Command.add(count, none)),
+    ("watch", Command.watch(count)),
+    ("run", Command.run(count)),
+    ("flashes", Command.flashes(count)),
+  )
+  expect parse("{name} {count}") == expected
+  for word in [count.with_commas(), "+{count}", "{count}.0"] {
+    if word != "{count}" {
+      expect reason_for_refusing("{name} {word}").contains("in digits alone")
+    }
+  }
+}
