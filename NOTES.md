@@ -25,6 +25,8 @@
 - Lanterns are numbered from 1, and a number is never used again.
 - `settle` stops after two rounds in a row of even gaps, so it always runs at least two.
 - "Off by" is measured between the pending timers, and is rounded up.
+- A start is a whole number of ticks, so a percentage that needs more than 10 decimal places is
+  refused, and not rounded. A count is written in digits alone.
 - Removing a range skips the numbers that aren't living, and is a mistake if none is.
 - A mistake changes nothing, and drops the rest of its line. At a prompt, the session goes on.
 - A blank command is skipped.

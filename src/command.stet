@@ -61,7 +61,8 @@ pub fn parse(text: Str) -> Command? {
 
 fn parse_count(word: Str) -> Count {
   if word.parse_digits(10) is some(number) and Count.of(number) is some(count) { return count }
-  fail Mistake { message: "expected a whole number from 1 to 2^63 - 1, but got '{word}'" }
+  expected = "a whole number from 1 to 2^63 - 1, in digits alone"
+  fail Mistake { message: "expected {expected}, but got '{word}'" }
 }
 
 // With this many places, the last digit of a percentage is one tick.
@@ -73,7 +74,8 @@ fn parse_delay(word: Str) -> Delay {
     return delay
   }
 
-  fail Mistake { message: "expected a percentage from 0 to just under 100, but got '{word}'" }
+  expected = "a percentage from 0 to just under 100, with at most 10 decimal places"
+  fail Mistake { message: "expected {expected}, but got '{word}'" }
 }
 
 fn parse_removal(range: Str) -> Command {
