@@ -2,7 +2,14 @@
 
 ## Open questions
 - SPEC.md asks for even gaps "within a small tolerance", and gives no figure. Here every gap has to
-  be within 1% of the period divided by the number of lanterns.
+  be within 1% of the period divided by the number of lanterns. A larger figure would settle sooner.
+- SPEC.md speaks of a hundred lanterns. Do gardens of thousands matter? They're allowed, but:
+  - `settle` takes a minute for 2,000 that start together, hours for 10,000 and months for 100,000,
+    and gives no warning. It could warn first, or the limit on lanterns could be lower.
+  - Each `add` or `remove` draws the strip, which looks at every lantern. So a script that adds them
+    one at a time takes 2 s for 10,000 and minutes for 100,000. A script could skip those strips.
+- Ctrl-C is the only way to stop a long command, and it ends the program, so the garden is lost. At
+  a prompt it could stop just that command.
 
 ## Rules that must always hold
 1. Every living lantern has exactly one pending timer.
