@@ -4,7 +4,7 @@
 // leaves one more even gap at the back of the queue, until there are no others.
 import ./garden { Garden }
 import ./spacing
-import ./timing { period }
+import ./timing { Strength, period }
 import ./turns { is_in_turn, is_one_flash }
 
 // Whether a gap is within 1% of an even share. It's kept apart from `spacing`, which the code uses.
@@ -77,17 +77,18 @@ pub proof fn run_grows(before: Garden, after: Garden, run: Int) {
   }
 }
 
-// Left alone, a garden that has settled stays so. However many flashes follow, each comes after an
-// even gap.
-pub fn stays_settled(take garden: Garden, flashes: Int) -> ProofOnly<Bool> {
+// Left alone, a garden that has settled stays so. However many flashes follow, and whichever
+// strength is set before each, it comes after an even gap.
+pub fn stays_settled(take garden: Garden, strengths: [Strength]) -> ProofOnly<Bool> {
   proved require garden.size() > 0 and garden.flash_count > 0 and is_settled(garden)
   claim result
 
   spec count = garden.size()
   spec var were_even = true
-  for _ in 0..flashes {
+  for strength in strengths {
     invariant were_even and is_settled(garden) and garden.size() == count and garden.flash_count > 0
 
+    garden.set_strength(strength)
     spec before = garden
     flash = garden.flash()
     prove is_one_flash(before, garden)

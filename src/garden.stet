@@ -3,11 +3,13 @@
 // A lantern is its timer, so there's no second list of the living to fall out of step. And since
 // all lanterns see the same flashes, a flash only matters to the lantern that flashed just before.
 import ./timer_queue { Lantern, Timer, TimerQueue, is_earlier }
-import ./timing { Gap, Time, period }
+import ./timing { Gap, Strength, Time, period }
 
 // A nudge of less than a tick is lost. In a much larger garden, those losses could add up around
 // the ring to more than the tolerance, and it would never settle.
 pub const max_lanterns = 100_000
+
+const default_strength = 75
 
 // The ticks until a new lantern's first flash.
 pub type Delay = Int where 0 <= it < period
@@ -24,6 +26,7 @@ pub type Garden {
   pub readonly next_lantern: Lantern,  // Numbers are never used again.
   pub readonly queue: TimerQueue,
   pub readonly watcher: Watcher?,
+  pub readonly strength: Strength,  // Every lantern has the same.
 }
   // No timer is overdue, and none is more than a period away.
   claim every timer in @queue.items() { @now <= timer.at <= @now + period }
@@ -48,21 +51,22 @@ pub spec fn Garden.was_removed(self, lantern: Lantern) -> Bool {
   lantern < @next_lantern and not @is_living(lantern)
 }
 
-// It has the lanterns that it had before, and its clock hasn't gone back.
+// It has the lanterns that it had before, at the same strength, and its clock hasn't gone back.
 pub spec fn Garden.ran_on_from(self, before: Garden) -> Bool {
   @now >= before.now
     and @next_lantern == before.next_lantern
+    and @strength == before.strength
     and @size() == before.size()
     and every lantern: Lantern { @is_living(lantern) == before.is_living(lantern) }
 }
 
-// Whether a lantern that saw these three flashes may move its timer by `shift` ticks. It goes three
-// quarters of the way to the midpoint of the other two, and any part of a tick is dropped. This is
+// Whether a lantern that saw these three flashes may move its timer by `shift` ticks. It goes
+// `percent` of the way to the midpoint of the other two, and any part of a tick is dropped. This is
 // worked out from the times, apart from the code's own gaps and `timing.nudge`.
-spec fn is_nudge(previous: Int, own: Int, following: Int, shift: Int) -> Bool {
+spec fn is_nudge(previous: Int, own: Int, following: Int, percent: Int, shift: Int) -> Bool {
   twice_the_way = previous + following - 2 * own
-  shortfall = 3 * twice_the_way - 8 * shift
-  if twice_the_way >= 0 { 0 <= shortfall < 8 } else { -8 < shortfall <= 0 }
+  shortfall = percent * twice_the_way - 200 * shift
+  if twice_the_way >= 0 { 0 <= shortfall < 200 } else { -200 < shortfall <= 0 }
 }
 
 // Whether `timer` is right for its lantern once `fired` has gone off in this garden.
@@ -70,7 +74,7 @@ pub spec fn Garden.flash_leaves(self, fired: Timer, timer: Timer) -> Bool {
   if timer.lantern == fired.lantern {
     timer.at == fired.at + period
   } else if @watcher is some(watcher) and watcher.lantern == timer.lantern {
-    is_nudge(@now - watcher.gap_before, @now, fired.at, timer.at - (@now + period))
+    is_nudge(@now - watcher.gap_before, @now, fired.at, @strength, timer.at - (@now + period))
   } else {
     @queue.has(timer)
   }
@@ -78,14 +82,30 @@ pub spec fn Garden.flash_leaves(self, fired: Timer, timer: Timer) -> Bool {
 
 pub fn Garden.new() -> Garden {
   claim result.size() == 0 and result.now == 0 and result.flash_count == 0
+  claim result.strength == 75
 
-  Garden { now: 0, flash_count: 0, next_lantern: 1, queue: TimerQueue.new(), watcher: none }
+  Garden {
+    now: 0,
+    flash_count: 0,
+    next_lantern: 1,
+    queue: TimerQueue.new(),
+    watcher: none,
+    strength: default_strength,
+  }
 }
 
 pub fn Garden.size(self) -> Int { @queue.timers.size }
 
 // How many more lanterns it can hold.
 pub fn Garden.room(self) -> Int { max_lanterns - @size() }
+
+// Sets the strength of every later nudge, including one that's on its way.
+pub fn Garden.set_strength(edit self, strength: Strength) {
+  // It moves no timer.
+  claim self == Garden { ..old self, strength }
+
+  @strength = strength
+}
 
 // Adds a lantern for each delay, numbered upwards from `next_lantern`.
 pub fn Garden.add(edit self, delays: [Delay]) {
@@ -102,6 +122,7 @@ pub fn Garden.add(edit self, delays: [Delay]) {
   }
 
   claim @watcher == old @watcher and @flash_count == old @flash_count
+  claim @strength == old @strength
 
   timers =
     List.filled_by(delays.size, i => Timer { at: @now + delays[i], lantern: @next_lantern + i })
@@ -111,7 +132,7 @@ pub fn Garden.add(edit self, delays: [Delay]) {
 
 // Removes the living lanterns that are numbered from first to last.
 pub fn Garden.remove(edit self, first: Lantern, last: Lantern) {
-  claim @now == old @now
+  claim @now == old @now and @strength == old @strength
   claim every timer: Timer {
     @queue.has(timer) == ((old @queue).has(timer) and not (first <= timer.lantern <= last))
   }
@@ -155,11 +176,13 @@ pub fn Garden.flash(edit self) -> Flash {
 
   // It's due a period later, the one that was watching is nudged, and the rest stay as they were.
   claim every timer in @queue.items() { (old self).flash_leaves(fired, timer) }
+  claim @strength == old @strength
 
   due = @queue.pop() else panic("a living lantern has a timer")
   gap = Gap(due.at - @now)
   if @watcher is some(watcher) and watcher.lantern != due.lantern {
-    @queue.reschedule(watcher.lantern, @now + period + timing.nudge(watcher.gap_before, gap))
+    shift = timing.nudge(watcher.gap_before, gap, @strength)
+    @queue.reschedule(watcher.lantern, @now + period + shift)
   }
 
   @queue.push(Timer { at: due.at + period, lantern: due.lantern })

@@ -10,7 +10,12 @@ type ModelLantern {
   previous_and_own: (i128, i128)? = none,  // Set from its own flash until it sees the next.
 }
 
-type Model { now: i128? = none, added: Int = 0, lanterns: List<ModelLantern> = [] }
+type Model {
+  now: i128? = none,
+  added: Int = 0,
+  percent: Int = 75,
+  lanterns: List<ModelLantern> = [],
+}
 
 fn Model.add(edit self, delay: Int) {
   @added += 1
@@ -30,7 +35,7 @@ fn Model.flash(edit self) -> (Int, i128) {
       lantern.previous_and_own = lantern.last_seen.map(previous => (previous, now))
     } else if lantern.previous_and_own.take() is some((previous, own)) {
       twice_the_way_to_the_midpoint = previous + now - 2 * own
-      lantern.timer += twice_the_way_to_the_midpoint * 3 / 4 / 2
+      lantern.timer += twice_the_way_to_the_midpoint * @percent / 100 / 2
     }
 
     lantern.last_seen = now
@@ -51,6 +56,7 @@ type Step =
   | remove_range(Number, Number)
   | flash
   | flashes(Count)
+  | set_strength(Strength)
 
 fn Start.delay(self) -> Delay {
   match self {
@@ -97,6 +103,10 @@ test "flashes and timers match a slow scan of lanterns that each think for thems
       :remove_range(first, last) => remove_from_both(edit garden, edit model, first, last)
       :flash => flash_both(edit garden, edit model, 1)
       :flashes(count) => flash_both(edit garden, edit model, count)
+      :set_strength(strength) => {
+        garden.set_strength(strength)
+        model.percent = strength
+      }
     }
 
     expect_same_timers(garden, model)
@@ -132,6 +142,17 @@ test "a lantern moves three quarters of the way to the midpoint of its neighbors
 
   // Lantern 1 saw nothing before its own flash. Lantern 2 was 3.5 tenths before the midpoint.
   expect next_flashes(edit garden, 2) == [(1, period), (2, period + 3_625 * tenth / 1000)]
+}
+
+test "a nudge that's on its way takes the new strength" {
+  var garden = Garden.new()
+  garden.add([0, tenth, 5 * tenth])
+  _ = next_flashes(edit garden, 2)
+  garden.set_strength(20)
+
+  // Lantern 2 has flashed, and is about to learn that it was 1.5 tenths before the midpoint.
+  expect next_flashes(edit garden, 3)
+    == [(3, 5 * tenth), (1, period), (2, period + 13 * tenth / 10)]
 }
 
 test "a lantern that's alone keeps its period" {

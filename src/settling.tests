@@ -74,7 +74,7 @@ test "timers that look even aren't settled while a nudge is on its way" {
 // Nudges stop once neighboring gaps are within two ticks. Going around the ring, the gaps can then
 // only rise for half of the lanterns, so none is more than a tick per lantern from even.
 test "rounding can't stall the largest garden outside the tolerance" {
-  expect timing.nudge(0, 3) > 0 and timing.nudge(3, 0) < 0
+  expect timing.nudge(0, 3, 75) > 0 and timing.nudge(3, 0, 75) < 0
   expect spacing.error(Gap(period / max_lanterns + max_lanterns), max_lanterns) <= spacing.tolerance
 }
 
