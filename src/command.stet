@@ -1,12 +1,14 @@
 // Reads the commands that a user types.
 import ./garden { Delay }
 import ./timer_queue { Lantern }
+import ./timing { Strength }
 
 pub type Count = Int where it >= 1
 
 pub type Command =
   | add(count: Count, delay: Delay?)  // With no delay, each lantern gets a random one.
   | remove(first: Lantern, last: Lantern)
+  | nudge(Strength?)  // With no strength, it only prints the one that's set.
   | watch(rounds: Count)
   | run(rounds: Count)
   | settle
@@ -22,6 +24,7 @@ pub const help = """
   add [N]          add N lanterns, which first flash at random times in the next period
   add [N] at P     add N lanterns that first flash together, P% of a period from now
   remove A[-B]     remove lantern A, or all those from A to B
+  nudge [S]        nudge S% of the way to the midpoint, from 1 to 99, or show the strength
   watch [N]        run N rounds, and draw the strip after each
   run N            run N rounds at full speed, and draw the strip at the end
   settle           run until every gap is within 1% of even
@@ -46,6 +49,8 @@ pub fn parse(text: Str) -> Command? {
     ["add", count] => :add(parse_count(count), none)
     ["add", count, "at", percent] => :add(parse_count(count), parse_delay(percent))
     ["remove", range] => parse_removal(range)
+    ["nudge"] => :nudge(none)
+    ["nudge", strength] => :nudge(parse_strength(strength))
     ["watch"] => :watch(default_rounds)
     ["watch", rounds] => :watch(parse_count(rounds))
     ["run", rounds] => :run(parse_count(rounds))
@@ -63,6 +68,15 @@ fn parse_count(word: Str) -> Count {
   if word.parse_digits(10) is some(number) and Count.of(number) is some(count) { return count }
   expected = "a whole number from 1 to 2^63 - 1, in digits alone"
   fail Mistake { message: "expected {expected}, but got '{word}'" }
+}
+
+fn parse_strength(word: Str) -> Strength {
+  if word.trim_suffix("%").parse_digits(10) is some(number)
+      and Strength.of(number) is some(strength) {
+    return strength
+  }
+
+  fail Mistake { message: "expected a whole percentage from 1 to 99, in digits, but got '{word}'" }
 }
 
 // With this many places, the last digit of a percentage is one tick.

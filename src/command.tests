@@ -9,6 +9,9 @@ test parse {
   "add at 99.9999999999" => :add(1, period - 1)
   "remove 4"             => :remove(4, 4)
   "remove 4-9"           => :remove(4, 9)
+  "nudge"                => :nudge(none)
+  "nudge 1"              => :nudge(1)
+  "nudge 99%"            => :nudge(99)
   "watch"                => :watch(20)
   "watch 5"              => :watch(5)
   "run 50000"            => :run(50_000)
@@ -28,6 +31,11 @@ test "a count is a whole number from 1 up" {
 test "a delay is less than a period, and a whole number of ticks" {
   word = each("100", "-1", "nan", "%", "0.00000000001", "99999999999999999999")
   expect parse("add at {word}") fails Mistake { .. }
+}
+
+test "a strength is a whole number from 1 to 99, in digits" {
+  word = each("0", "100", "-1", "+40", "40.0", "0.4", "%", "40%%", "40 %", "99999999999999999999")
+  expect parse("nudge {word}") fails Mistake { .. }
 }
 
 test "a range has both ends, in order" {

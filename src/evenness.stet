@@ -2,7 +2,7 @@
 //
 // A lantern's next gap is a weighted average of three gaps that were just seen. So each even flash
 // leaves one more even gap at the back of the queue, until there are no others.
-import ./garden { Garden }
+import ./garden { Garden, capacity }
 import ./spacing
 import ./timing { Strength, period }
 import ./turns { is_in_turn, is_one_flash }
@@ -78,9 +78,10 @@ pub proof fn run_grows(before: Garden, after: Garden, run: Int) {
 }
 
 // Left alone, a garden that has settled stays so. However many flashes follow, and whichever
-// strength is set before each, it comes after an even gap.
+// allowed strength is set before each, it comes after an even gap.
 pub fn stays_settled(take garden: Garden, strengths: [Strength]) -> ProofOnly<Bool> {
   proved require garden.size() > 0 and garden.flash_count > 0 and is_settled(garden)
+  proved require every strength in strengths { garden.size() <= capacity(strength) }
   claim result
 
   spec count = garden.size()

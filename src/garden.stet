@@ -9,6 +9,15 @@ import ./timing { Gap, Strength, Time, period }
 // the ring to more than the tolerance, and it would never settle.
 pub const max_lanterns = 100_000
 
+// A weak nudge is lost at a larger difference between gaps, so it can space fewer lanterns.
+pub const weak_below = 50
+pub const max_weak_lanterns = 10_000
+
+// The most lanterns that a garden may have at this strength.
+pub fn capacity(strength: Strength) -> Int {
+  if strength < weak_below { max_weak_lanterns } else { max_lanterns }
+}
+
 const default_strength = 75
 
 // The ticks until a new lantern's first flash.
@@ -36,6 +45,8 @@ pub type Garden {
     @queue.has(Timer { at: @now + period, lantern: watcher.lantern })
   }
   claim @flash_count >= 0
+  // It never has too many lanterns for its strength.
+  claim @queue.timers.size <= if @strength < 50 { 10_000 } else { 100_000 }
   // Time never runs backwards.
   claim every method { @now >= old @now }
   // A lantern that has been removed never comes back.
@@ -97,10 +108,12 @@ pub fn Garden.new() -> Garden {
 pub fn Garden.size(self) -> Int { @queue.timers.size }
 
 // How many more lanterns it can hold.
-pub fn Garden.room(self) -> Int { max_lanterns - @size() }
+pub fn Garden.room(self) -> Int { capacity(@strength) - @size() }
 
 // Sets the strength of every later nudge, including one that's on its way.
 pub fn Garden.set_strength(edit self, strength: Strength) {
+  require @size() <= capacity(strength)
+
   // It moves no timer.
   claim self == Garden { ..old self, strength }
 

@@ -5,10 +5,10 @@ import tasks
 import ./command { Command, Count, Mistake }
 import ./display
 import ./evenness
-import ./garden { Delay, Garden, max_lanterns }
+import ./garden { Delay, Garden, capacity, weak_below }
 import ./settling
 import ./timer_queue { Lantern }
-import ./timing { period }
+import ./timing { Strength, period }
 
 // How long each strip of a run is shown to someone who's watching, before the next is drawn.
 const frame_time = 80ms
@@ -46,6 +46,7 @@ fn Session.carry_out(edit self, parsed: Command) {
   match parsed {
     :add(count, delay) => @add(count, delay)
     :remove(first, last) => @remove(first, last)
+    :nudge(strength) => @nudge(strength)
     :watch(rounds) => @watch(rounds)
     :run(rounds) => @run(rounds)
     :settle => @settle()
@@ -59,12 +60,7 @@ fn Session.carry_out(edit self, parsed: Command) {
 }
 
 fn Session.add(edit self, count: Count, delay: Delay?) {
-  if count > @garden.room() {
-    fail Mistake {
-      message: "the clock can't space more than {max_lanterns.with_commas()} lanterns",
-    }
-  }
-
+  @need_room(count, @garden.strength)
   first = @garden.next_lantern
   @garden.add(List.filled_by(count, _ => delay else Delay(@rng.below(period))))
   added = if count == 1 { "lantern {first}" } else { "lanterns {first}-{first + count - 1}" }
@@ -90,6 +86,20 @@ fn Session.remove(edit self, first: Lantern, last: Lantern) {
 
   Console.print("Removed {removed.with_noun("lantern", "lanterns")}, leaving {@garden.size()}.")
   @draw()
+}
+
+fn Session.nudge(edit self, wanted: Strength?) {
+  // It's a mistake only to weaken the nudge in a crowd, and no timer moves.
+  claim fails == (wanted is some(strength) and strength < 50 and (old @garden).size() > 10_000)
+  claim if succeeds { @garden.strength == (wanted else old @garden.strength) }
+  claim @garden.queue == old @garden.queue and @garden.watcher == old @garden.watcher
+
+  if wanted is some(strength) {
+    @need_room(0, strength)
+    @garden.set_strength(strength)
+  }
+
+  Console.print("The nudge is {@garden.strength}%.")
 }
 
 fn Session.watch(edit self, rounds: Count) {
@@ -158,5 +168,14 @@ fn Session.progress_since(self, flashes_before: Int) -> Text {
 fn Session.need_lanterns(self) {
   if @garden.size() == 0 {
     fail Mistake { message: "the garden is empty. Add a lantern first" }
+  }
+}
+
+// Fails unless the garden's lanterns and these newcomers are few enough for this strength.
+fn Session.need_room(self, newcomers: Int, strength: Strength) {
+  most = capacity(strength)
+  if newcomers > most - @garden.size() {
+    cause = if strength < weak_below { "a nudge under {weak_below}%" } else { "the clock" }
+    fail Mistake { message: "{cause} can't space more than {most.with_commas()} lanterns" }
   }
 }
