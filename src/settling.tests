@@ -1,6 +1,6 @@
 import random
-import ./garden { Delay, max_lanterns }
-import ./timing { Gap, period }
+import ./garden { Delay, capacity }
+import ./timing { Gap, Strength, period }
 
 // Checks the next five rounds by the flashes' times alone: each lantern keeps its turn, and each
 // gap is within 1% of an even share.
@@ -16,9 +16,11 @@ fn expect_settled(take garden: Garden) {
   }
 }
 
-// The slowest unevenness is one long wave, which takes about count² / 15 rounds to shrink by e.
+// The slowest unevenness is one long wave, which takes about 5 count² / strength rounds to shrink
+// by e. In a small garden, gaps that alternate take longer as the strength nears either end.
 fn settle_and_check(edit garden: Garden) {
-  limit = 12 + garden.size() * garden.size()
+  strength = garden.strength
+  limit = 300 / min(strength, 100 - strength) + 75 * garden.size() * garden.size() / strength
   settle(edit garden, (rounds, _) => { expect rounds <= limit })
   expect (spacing.worst_error(garden) else panic("it has lanterns")) <= period / 100
   expect_settled(garden)
@@ -26,7 +28,15 @@ fn settle_and_check(edit garden: Garden) {
 
 type Few = Int where 1 <= it <= 6
 type Number = Int where 1 <= it <= 12
-type Change = add(Delay) | add_together(Few, Delay) | remove(Number) | flashes(Few) | settle
+
+type Change =
+  | add(Delay)
+  | add_together(Few, Delay)
+  | remove(Number)
+  | flashes(Few)
+  | set_strength(Strength)
+  | settle
+
 type Changes = List<Change> where it.size <= 12
 
 test "it settles after any history, and stays settled" (changes: Changes) {
@@ -39,15 +49,35 @@ test "it settles after any history, and stays settled" (changes: Changes) {
       :flashes(count) => if garden.size() > 0 {
         for _ in 0..count { _ = garden.flash() }
       }
+      :set_strength(strength) => garden.set_strength(strength)
       :settle => if garden.size() > 0 { settle_and_check(edit garden) }
     }
   }
 }
 
-test "lanterns that all start on one tick settle" {
+test "lanterns that all start on one tick settle, at every strength" {
   var garden = Garden.new()
+  garden.set_strength(Strength(each(1..=99)))
   garden.add(List.filled(each(1..=12), Delay(each(0, period - 1))))
   settle_and_check(edit garden)
+}
+
+test "a garden that has settled stays so, with a new strength at each flash" (
+  first: Strength,
+  delays: [Delay; 5],
+  later: List<Strength>,
+) {
+  var garden = Garden.new()
+  garden.set_strength(first)
+  garden.add(delays)
+  settle_and_check(edit garden)
+  for strength in later {
+    garden.set_strength(strength)
+    _ = garden.flash()
+    expect spacing.worst_error(garden) is some(error) and error <= period / 100
+  }
+
+  expect_settled(garden)
 }
 
 test "a hundred lanterns settle, and again when half leave and others come" {
@@ -71,11 +101,51 @@ test "timers that look even aren't settled while a nudge is on its way" {
   settle_and_check(edit garden)
 }
 
-// Nudges stop once neighboring gaps are within two ticks. Going around the ring, the gaps can then
-// only rise for half of the lanterns, so none is more than a tick per lantern from even.
-test "rounding can't stall the largest garden outside the tolerance" {
-  expect timing.nudge(0, 3, 75) > 0 and timing.nudge(3, 0, 75) < 0
-  expect spacing.error(Gap(period / max_lanterns + max_lanterns), max_lanterns) <= spacing.tolerance
+// The largest difference between neighboring gaps whose nudge is lost to rounding.
+fn lost_difference(strength: Strength) -> Int { 199 / strength }
+
+// Nudges stop once neighboring gaps are that close. Around a ring, the other gaps are on average a
+// quarter of the lanterns away, so none is more than that many differences from even.
+test "rounding can't stall the largest garden outside the tolerance, at any strength" {
+  strength = Strength(each(1..=99))
+  count = capacity(strength)
+  lost = lost_difference(strength)
+  expect timing.nudge(0, Gap(lost + 1), strength) > 0
+    and timing.nudge(Gap(lost + 1), 0, strength) < 0
+  expect spacing.error(Gap(period / count + lost * count / 4), count) <= spacing.tolerance
+}
+
+// Its gaps widen by `step` ticks each for half of the way around, and then narrow again.
+fn ramp(count: Size, step: Int) -> List<Delay> {
+  var at = 0
+  List.filled_by(count, i => {
+    delay = Delay(at)
+    at += period / count + step * (min(i, count - i) - count / 4)
+    delay
+  })
+}
+
+test "the most uneven garden that rounding can stall has settled" {
+  strength = Strength(each(1, 49, 50, 99))
+  var garden = Garden.new()
+  garden.set_strength(strength)
+  garden.add(ramp(Size(capacity(strength)), lost_difference(strength)))
+  gaps = spacing.gaps(garden)
+  settle(edit garden, (rounds, _) => { expect rounds < 2 })
+  expect spacing.gaps(garden) == gaps
+}
+
+// If nudges could go back and forth forever, the tests above would say nothing of a crowd.
+test "rounding brings the gaps to rest, at every strength" {
+  strength = Strength(each(1..=99))
+  var garden = Garden.new()
+  garden.set_strength(strength)
+  garden.add(ramp(each(4, 8), 10_000))
+  for _ in 0..3000 { garden.run_round() }
+  gaps = spacing.gaps(garden)
+  for i, gap in gaps {
+    expect (gap - gaps[(i + 1) % gaps.size]).abs() <= lost_difference(strength)
+  }
 }
 
 fn evenly(count: Size) -> List<Delay> { List.filled_by(count, i => Delay(i * period / count)) }
