@@ -11,7 +11,7 @@ pub type Command =
   | nudge(Strength?)  // With no strength, it only prints the one that's set.
   | watch(rounds: Count)
   | run(rounds: Count)
-  | settle
+  | settle(limit: Count?)
   | list
   | flashes(Count)
   | help
@@ -28,6 +28,7 @@ pub const help = """
   watch [N]        run N rounds, and draw the strip after each
   run N            run N rounds at full speed, and draw the strip at the end
   settle           run until every gap is within 1% of even
+  settle within R  the same, but stop after R rounds at most
   list             list the lanterns' timers
   flashes [N]      list the next N flashes as they happen
   help, quit
@@ -54,7 +55,8 @@ pub fn parse(text: Str) -> Command? {
     ["watch"] => :watch(default_rounds)
     ["watch", rounds] => :watch(parse_count(rounds))
     ["run", rounds] => :run(parse_count(rounds))
-    ["settle"] => :settle
+    ["settle"] => :settle(none)
+    ["settle", "within", rounds] => :settle(parse_count(rounds))
     ["list"] => :list
     ["flashes"] => :flashes(default_flashes)
     ["flashes", count] => :flashes(parse_count(count))

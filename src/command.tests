@@ -15,7 +15,8 @@ test parse {
   "watch"                => :watch(20)
   "watch 5"              => :watch(5)
   "run 50000"            => :run(50_000)
-  "settle"               => :settle
+  "settle"               => :settle(none)
+  "settle within 4"      => :settle(4)
   "list"                 => :list
   "flashes"              => :flashes(10)
   "flashes 3"            => :flashes(3)
@@ -72,6 +73,7 @@ test "a count in range is read in digits, and otherwise is told to use them" (co
     ("add", Command.add(count, none)),
     ("watch", Command.watch(count)),
     ("run", Command.run(count)),
+    ("settle within", Command.settle(count)),
     ("flashes", Command.flashes(count)),
   )
   expect parse("{name} {count}") == expected

@@ -69,6 +69,45 @@ test "settle counts its own rounds, and runs two in a garden that has settled" w
   })
 }
 
+test "settle within stops at its limit, and draws the last round once" with scenarios {
+  script = """
+    add 5 at 10
+    settle within 4
+    settle within 6
+    settle within 1
+    settle within 2
+    settle within 1000
+    """
+  with_tool(() => {
+    expect output_of(script).lines() == [
+      "Added lanterns 1-5, making 5.",
+      "      0.0 |......#.....................................................| 400.0%",
+      "     time  one period                                                    off by",
+      "      0.1 |......#.....................................................| 400.0%",
+      "      1.4 |......#.......*4............*5.............*1...............| 100.0%",
+      "      3.4 |.......*3.........*4.........*5...........*1.............*2.|  24.2%",
+      "Not settled after 4 rounds (20 flashes).",
+      "     time  one period                                                    off by",
+      "      4.4 |.......*3.........*4.........*5............*1..........*2...|  17.8%",
+      "      5.5 |.......*3.........*4..........*5..........*1...........*2...|   7.8%",
+      "      7.5 |......*3..........*4..........*5..........*1...........*2...|   2.3%",
+      "      9.5 |......*3..........*4..........*5..........*1..........*2....|   0.7%",
+      "Not settled after 6 rounds (30 flashes).",
+      "     time  one period                                                    off by",
+      "     10.5 |......*3..........*4..........*5..........*1..........*2....|   0.3%",
+      "Not settled after 1 round (5 flashes).",
+      "     time  one period                                                    off by",
+      "     11.5 |......*3..........*4..........*5..........*1..........*2....|   0.2%",
+      "     12.5 |......*3..........*4..........*5..........*1..........*2....|   0.1%",
+      "Settled after 2 rounds (10 flashes).",
+      "     time  one period                                                    off by",
+      "     13.5 |......*3..........*4..........*5..........*1..........*2....|   0.1%",
+      "     14.5 |......*3..........*4..........*5..........*1..........*2....|   0.1%",
+      "Settled after 2 rounds (10 flashes).",
+    ]
+  })
+}
+
 test "nudge moves no timer, and sets even the nudge that's on its way" with scenarios {
   script = """
     nudge
@@ -148,7 +187,7 @@ test "a script stops at its first mistake" with scenarios {
       stderr: "lanterns: line 2: can't understand 'dance'. Try help\n",
     }
 
-    for needs_lanterns in ["flashes", "watch", "run 1", "settle"] {
+    for needs_lanterns in ["flashes", "watch", "run 1", "settle", "settle within 1"] {
       expect_mistake(needs_lanterns, "line 1: the garden is empty. Add a lantern first")
     }
 

@@ -49,7 +49,7 @@ fn Session.carry_out(edit self, parsed: Command) {
     :nudge(strength) => @nudge(strength)
     :watch(rounds) => @watch(rounds)
     :run(rounds) => @run(rounds)
-    :settle => @settle()
+    :settle(limit) => @settle(limit)
     :list => @list()
     :flashes(count) => @flashes(count)
     :help => Console.print(command.help)
@@ -120,18 +120,27 @@ fn Session.run(edit self, rounds: Count) {
 }
 
 // A crowd takes thousands of rounds, so this draws only rounds 1, 2, 4, 8 and so on, and the last.
-fn Session.settle(edit self) {
-  claim if (old @garden).size() > 0 { succeeds and evenness.is_settled(@garden) } else { fails }
+fn Session.settle(edit self, limit: Count?) {
+  claim fails == ((old @garden).size() == 0)
+
+  // Unless it has used up its rounds, the garden has settled.
+  spec start = (old @garden).flash_count
+  claim if limit is some(most) { @garden.flash_count <= start + most * @garden.size() }
+  claim if succeeds {
+    evenness.is_settled(@garden)
+      or (limit is some(most) and @garden.flash_count == start + most * @garden.size())
+  }
 
   @need_lanterns()
   flashes_before = @garden.flash_count
   Console.print(display.heading())
-  settling.settle(edit @garden, (round, so_far) => {
+  outcome = settling.settle(edit @garden, limit, (round, so_far) => {
     if round.is_power_of_two() { draw_frame(so_far, @is_watched) }
   })
 
   @draw()
-  Console.print("Settled after {@progress_since(flashes_before)}.")
+  verdict = if outcome.has_settled { "Settled" } else { "Not settled" }
+  Console.print("{verdict} after {@progress_since(flashes_before)}.")
 }
 
 fn Session.list(self) {

@@ -8,23 +8,37 @@ import ./turns
 // every later gap is a weighted average of gaps that were even.
 const even_rounds_needed = 2
 
-// Calls `on_round` with the number of each round that leaves the garden unsettled.
-pub fn settle(edit garden: Garden, on_round: fn(Int, Garden)) {
-  require garden.size() > 0
+pub data Outcome { has_settled: Bool, rounds: Int }
 
-  // If it returns, the garden has settled. That it does return is only tested.
-  claim is_settled(garden) and garden.flash_count > 0
+// Runs until the garden has settled, or for `limit` rounds if that's sooner. It calls `on_round`
+// with the number of each round but the last.
+pub fn settle(edit garden: Garden, limit: Int?, on_round: fn(Int, Garden)) -> Outcome {
+  require garden.size() > 0
+  require (limit else 1) > 0
+
+  // It only gives up at the limit. That it does return without one is only tested.
+  claim if result.has_settled {
+    is_settled(garden) and garden.flash_count > 0
+  } else {
+    limit == result.rounds
+  }
+
+  claim if limit is some(most) { result.rounds <= most }
+  claim garden.flash_count == old garden.flash_count + result.rounds * garden.size()
   claim garden.ran_on_from(old garden)
 
   var rounds = 0, even_rounds = 0
   loop {
     invariant garden.ran_on_from(old garden) and 0 <= even_rounds < 2
+    invariant garden.flash_count == old garden.flash_count + rounds * garden.size()
+    invariant if limit is some(most) { rounds < most }
     invariant even_rounds == 0
       or (garden.flash_count > 0 and is_after_even_run(garden, garden.size() - 1))
 
     even_rounds = if is_next_round_even(edit garden) { even_rounds + 1 } else { 0 }
-    if even_rounds == even_rounds_needed { return }
     rounds += 1
+    has_settled = even_rounds == even_rounds_needed
+    if has_settled or limit == rounds { return Outcome { has_settled, rounds } }
     on_round(rounds, garden)
   }
 }

@@ -21,7 +21,7 @@ fn expect_settled(take garden: Garden) {
 fn settle_and_check(edit garden: Garden) {
   strength = garden.strength
   limit = 300 / min(strength, 100 - strength) + 75 * garden.size() * garden.size() / strength
-  settle(edit garden, (rounds, _) => { expect rounds <= limit })
+  expect settle(edit garden, none, (rounds, _) => { expect rounds <= limit }).has_settled
   expect (spacing.worst_error(garden) else panic("it has lanterns")) <= period / 100
   expect_settled(garden)
 }
@@ -131,7 +131,7 @@ test "the most uneven garden that rounding can stall has settled" {
   garden.set_strength(strength)
   garden.add(ramp(Size(capacity(strength)), lost_difference(strength)))
   gaps = spacing.gaps(garden)
-  settle(edit garden, (rounds, _) => { expect rounds < 2 })
+  expect settle(edit garden, 2, (_, _) => {}).has_settled
   expect spacing.gaps(garden) == gaps
 }
 
@@ -184,4 +184,18 @@ test "it stops at the first two even rounds in a row, and not at two that are ap
   rounds = List.filled_by(garden.flash_count / 10, _ => is_next_round_even(edit replay))
   expect rounds.size > 3
   expect rounds == [true] + List.filled(rounds.size - 3, false) + [true, true]
+}
+
+test "a limit only stops it early, and settling on the last round counts" (delays: [Delay; 4]) {
+  var garden = Garden.new()
+  garden.add(delays)
+  var unlimited = copy garden
+  needed = settle(edit unlimited, none, (_, _) => {}).rounds
+
+  limit = each(1, needed - 1, needed, needed + 1)
+  var reported = List<Int>()
+  outcome = settle(edit garden, limit, (round, _) => reported.push(round))
+  expect outcome == Outcome { has_settled: limit >= needed, rounds: min(limit, needed) }
+  expect garden.flash_count == 4 * outcome.rounds
+  expect reported == List.filled_by(outcome.rounds - 1, i => i + 1)
 }
