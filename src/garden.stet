@@ -2,6 +2,7 @@
 //
 // A lantern is its timer, so there's no second list of the living to fall out of step. And since
 // all lanterns see the same flashes, a flash only matters to the lantern that flashed just before.
+import random
 import ./timer_queue { Lantern, Timer, TimerQueue, is_earlier }
 import ./timing { Gap, Strength, Time, period }
 
@@ -22,6 +23,10 @@ const default_strength = 75
 
 // The ticks until a new lantern's first flash.
 pub type Delay = Int where 0 <= it < period
+
+pub fn random_delays(edit rng: random.Rng, count: Int) -> List<Delay> {
+  List.filled_by(count, _ => Delay(rng.below(period)))
+}
 
 // `gap` is the time since the flash before. The garden's first flash has none.
 pub data Flash { lantern: Lantern, at: Time, gap: Gap? }

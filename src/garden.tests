@@ -1,4 +1,3 @@
-import random
 import tasks
 
 // The slow model has no queue. Each lantern keeps its own timer and its own memory, every flash is

@@ -5,10 +5,10 @@ import tasks
 import ./command { Command, Count, Mistake }
 import ./display
 import ./evenness
-import ./garden { Delay, Garden, capacity, weak_below }
+import ./garden { Delay, Garden, capacity, random_delays, weak_below }
 import ./settling
 import ./timer_queue { Lantern }
-import ./timing { Strength, period }
+import ./timing { Strength }
 
 // How long each strip of a run is shown to someone who's watching, before the next is drawn.
 const frame_time = 80ms
@@ -62,7 +62,13 @@ fn Session.carry_out(edit self, parsed: Command) {
 fn Session.add(edit self, count: Count, delay: Delay?) {
   @need_room(count, @garden.strength)
   first = @garden.next_lantern
-  @garden.add(List.filled_by(count, _ => delay else Delay(@rng.below(period))))
+  delays = if delay is some(ticks) {
+    List.filled(count, ticks)
+  } else {
+    random_delays(edit @rng, count)
+  }
+
+  @garden.add(delays)
   added = if count == 1 { "lantern {first}" } else { "lanterns {first}-{first + count - 1}" }
   Console.print("Added {added}, making {@garden.size()}.")
   @draw()

@@ -1,3 +1,5 @@
+import ./timing { period }
+
 // It prints nothing and keeps nothing.
 type Silence {}
 
