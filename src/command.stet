@@ -2,6 +2,7 @@
 import ./garden { Delay }
 import ./timer_queue { Lantern }
 import ./timing { Strength }
+import ./trials { Newcomers }
 
 pub type Count = Int where it >= 1
 
@@ -12,6 +13,7 @@ pub type Command =
   | watch(rounds: Count)
   | run(rounds: Count)
   | settle(limit: Count?)
+  | compare(strengths: List<Strength>, newcomers: Newcomers?, limit: Count?)
   | list
   | flashes(Count)
   | help
@@ -29,6 +31,9 @@ pub const help = """
   run N            run N rounds at full speed, and draw the strip at the end
   settle           run until every gap is within 1% of even
   settle within R  the same, but stop after R rounds at most
+  compare S [S ...] [adding N seeds A[-B]] [within R]
+                   settle copies of the garden at each strength, and tabulate their rounds.
+                   With adding, each seed from A to B has a trial that adds N lanterns first
   list             list the lanterns' timers
   flashes [N]      list the next N flashes as they happen
   help, quit
@@ -40,10 +45,12 @@ pub const help = """
 
 const default_rounds = 20
 const default_flashes = 10
+const max_seeds = 10_000
 
 // Returns none if the text is blank.
 pub fn parse(text: Str) -> Command? {
-  match text.words().list() {
+  words = text.words().list()
+  match words {
     [] => none
     ["add"] => :add(1, none)
     ["add", "at", percent] => :add(1, parse_delay(percent))
@@ -57,6 +64,7 @@ pub fn parse(text: Str) -> Command? {
     ["run", rounds] => :run(parse_count(rounds))
     ["settle"] => :settle(none)
     ["settle", "within", rounds] => :settle(parse_count(rounds))
+    ["compare", ..] => parse_comparison(words[1..])
     ["list"] => :list
     ["flashes"] => :flashes(default_flashes)
     ["flashes", count] => :flashes(parse_count(count))
@@ -103,4 +111,37 @@ fn parse_removal(range: Str) -> Command {
   }
 
   fail Mistake { message: "expected a lantern's number or a range such as 3-7, but got '{range}'" }
+}
+
+// Reads the words that follow "compare".
+fn parse_comparison(words: [Str]) -> Command {
+  end = words.find_where(word => word is "adding" | "seeds" | "within") else words.size
+  if end == 0 {
+    fail Mistake { message: "expected a strength to compare. Try help" }
+  }
+
+  strengths = words[..end].map(word => parse_strength(word))
+  match words[end..] {
+    [] => :compare(strengths, none, none)
+    ["within", rounds] => :compare(strengths, none, parse_count(rounds))
+    ["adding", count, "seeds", seeds] => :compare(strengths, parse_newcomers(count, seeds), none)
+    ["adding", count, "seeds", seeds, "within", rounds] =>
+      :compare(strengths, parse_newcomers(count, seeds), parse_count(rounds))
+    else => fail Mistake { message: "expected compare S [S ...] [adding N seeds A[-B]] [within R]" }
+  }
+}
+
+fn parse_newcomers(count: Str, seeds: Str) -> Newcomers {
+  (from, to) = seeds.cut('-')
+  first_seed = parse_count(from)
+  last_seed = parse_count(to else from)
+  if last_seed < first_seed {
+    fail Mistake { message: "expected the lower seed first, but got '{seeds}'" }
+  }
+
+  if last_seed - first_seed >= max_seeds {
+    fail Mistake { message: "expected at most {max_seeds.with_commas()} seeds, but got '{seeds}'" }
+  }
+
+  Newcomers { count: parse_count(count), first_seed, last_seed }
 }

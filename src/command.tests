@@ -17,6 +17,8 @@ test parse {
   "run 50000"            => :run(50_000)
   "settle"               => :settle(none)
   "settle within 4"      => :settle(4)
+  "compare 75 1 40% 75"  => :compare([75, 1, 40, 75], none, none)
+  "compare 9 within 20"  => :compare([9], none, 20)
   "list"                 => :list
   "flashes"              => :flashes(10)
   "flashes 3"            => :flashes(3)
@@ -41,6 +43,35 @@ test "a strength is a whole number from 1 to 99, in digits" {
 
 test "a range has both ends, in order" {
   expect parse("remove {each("", "3-", "-3", "7-3", "1-2-3", "1 2")}") fails Mistake { .. }
+}
+
+test "a comparison has one seed, or a range of up to 10,000" {
+  (seeds, first_seed, last_seed) = each(("11", 11, 11), ("3-3", 3, 3), ("2-10001", 2, 10_001))
+  newcomers = Newcomers { count: 6, first_seed, last_seed }
+  expect parse("compare 10 50 adding 6 seeds {seeds}") == :compare([10, 50], newcomers, none)
+  expect parse("compare 10 adding 6 seeds {seeds} within 17") == :compare([10], newcomers, 17)
+}
+
+test "seeds are counts, in order, and not too many" {
+  seeds = each("0", "0-3", "-3", "3-", "7-6", "1-2-3", "1,000", "1-10001", "1-9223372036854775807")
+  expect parse("compare 75 adding 6 seeds {seeds}") fails Mistake { .. }
+}
+
+test "a comparison has a strength, and its parts whole and in order" {
+  rest = each(
+    "",
+    "within 5",
+    "adding 6 seeds 1",
+    "75 100",
+    "75 adding 6",
+    "75 seeds 1",
+    "75 adding 0 seeds 1",
+    "75 within",
+    "75 within 0",
+    "75 within 5 40",
+    "75 within 5 adding 6 seeds 1",
+  )
+  expect parse("compare {rest}") fails Mistake { .. }
 }
 
 type Digit = Int where 0 <= it <= 9

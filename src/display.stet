@@ -1,9 +1,11 @@
 // Turns the garden into text.
 import ./garden { Flash, Garden }
+import ./settling { Outcome }
 import ./spacing { one_percent }
 import ./strip
 import ./timer_queue { Timer }
-import ./timing { Time, period }
+import ./timing { Strength, Time, period }
+import ./trials { Summary }
 
 // Writes a time in periods, exactly: the last digit is one tick.
 fn in_periods(time: Time) -> Text { "{time / period}.{Int(time % period).zero_pad(12)}" }
@@ -38,6 +40,31 @@ pub fn row(garden: Garden) -> Text {
 fn as_percent(error: Int) -> Text {
   tenths = error.ceil_div(one_percent / 10)
   "{tenths / 10}.{tenths % 10}%"
+}
+
+const cell_width = 7
+
+fn table_line(cells: [Text]) -> Text { cells.map(cell => cell.pad_start(cell_width)).join(" ") }
+
+pub fn comparison_heading() -> Text {
+  table_line(["nudge", "trials", "settled", "fewest", "median", "most", "seed"])
+}
+
+// The numbers have no commas or percent signs, so that they can be plotted.
+pub fn comparison_row(strength: Strength, summary: Summary) -> Text {
+  table_line([
+    "{strength}",
+    "{summary.trials}",
+    "{summary.settled}",
+    rounds_cell(summary.fewest),
+    rounds_cell(summary.median),
+    rounds_cell(summary.slowest.outcome),
+    if summary.slowest.seed is some(seed) { "{seed}" } else { "-" },
+  ])
+}
+
+fn rounds_cell(outcome: Outcome) -> Text {
+  if outcome.has_settled { "{outcome.rounds}" } else { ">{outcome.rounds}" }
 }
 
 test as_percent {

@@ -158,6 +158,93 @@ test "the strength outlasts the lanterns, and has to be in range" with scenarios
   })
 }
 
+// What `compare` prints between these commands. It also checks that they print the same without it.
+fn comparison_between(before: Str, compare: Str, after: Str, arguments: Str = "") -> List<Text> {
+  start = output_of(before, arguments)
+  end = output_of("{before}; {after}", arguments).trim_prefix(start)
+  output = output_of("{before}; {compare}; {after}", arguments)
+  expect output.starts_with(start) and output.ends_with(end)
+  output[start.size..output.size - end.size].lines().map(line => "{line}")
+}
+
+test "compare tries each strength on the garden as it stands" with scenarios {
+  before = "add 8 at 0; run 60; flashes 3; remove 3; list"
+  compare = "compare 75 1 40% 99 40; compare 75 40 within 20"
+  after = "list; nudge; nudge 40; settle"
+  with_tool(() => {
+    expect comparison_between(before, compare, after) == [
+      "  nudge  trials settled  fewest  median    most    seed",
+      "     75       1       1      13      13      13       -",
+      "      1       1       1     857     857     857       -",
+      "     40       1       1      23      23      23       -",
+      "     99       1       1     129     129     129       -",
+      "     40       1       1      23      23      23       -",
+      "  nudge  trials settled  fewest  median    most    seed",
+      "     75       1       1      13      13      13       -",
+      "     40       1       0     >20     >20     >20       -",
+    ]
+    expect output_of("{before}; {after}").ends_with("Settled after 23 rounds (161 flashes).\n")
+  })
+}
+
+test "compare tries fresh starts in an empty garden, by its own seeds" with scenarios {
+  compare = "compare 10 50 75 95 adding 6 seeds 1-20; compare 75 adding 6 seeds 11"
+  with_tool(() => {
+    expect comparison_between("", compare, "add 2; list", "--seed 7") == [
+      "  nudge  trials settled  fewest  median    most    seed",
+      "     10      20      20      56      86      97      11",
+      "     50      20      20      12      18      20      11",
+      "     75      20      20       8      13      14      11",
+      "     95      20      20      14      20      23      17",
+      "  nudge  trials settled  fewest  median    most    seed",
+      "     75       1       1      14      14      14      11",
+    ]
+  })
+}
+
+test "compare tries newcomers in a settled garden, and marks the unsettled" with scenarios {
+  compare = "compare 10 50 75 90 adding 3 seeds 3-8 within 17"
+  with_tool(() => {
+    expect comparison_between("nudge 60; add 4 at 0; settle", compare, "flashes 2") == [
+      "  nudge  trials settled  fewest  median    most    seed",
+      "     10       6       0     >17     >17     >17       3",
+      "     50       6       1      17     >17     >17       3",
+      "     75       6       6      11      14      16       6",
+      "     90       6       3      14      16     >17       3",
+    ]
+  })
+}
+
+test "a cell has no commas, and grows if it has to" with scenarios {
+  with_tool(() => {
+    expect output_of("compare 1 adding 30 seeds 123456789 within 1000").lines()[1]
+      == "      1       1       0   >1000   >1000   >1000 123456789"
+  })
+}
+
+test "a trial has the room that its own strength allows" with scenarios {
+  with_tool(() => {
+    expect output_of("nudge 1; add 3 at 0; compare 50 adding 9998 seeds 1 within 1")
+      .ends_with("     50       1       0      >1      >1      >1       1\n")
+    expect output_of("add 3 at 0; compare 49 adding 9997 seeds 1 within 1")
+      .ends_with("     49       1       0      >1      >1      >1       1\n")
+  })
+}
+
+test "compare prints nothing if any trial has too many lanterns" with scenarios {
+  (before, compare, limit) = each(
+    ("add 3 at 0", "compare 75 49 adding 9998 seeds 1 within 1", "10,000"),
+    ("add 10001 at 0", "compare 75 49 within 1", "10,000"),
+    ("add 3 at 0", "compare 75 adding 99998 seeds 1 within 1", "100,000"),
+    ("add 3 at 0", "compare 75 49 adding 9223372036854775807 seeds 1", "10,000"),
+  )
+  with_tool(() => {
+    result = run_command("", input: "{before}\n{compare}\nlist\n")
+    expect result.exit_code == 1 and result.stdout == output_of(before)
+    expect result.stderr.contains("more than {limit} lanterns")
+  })
+}
+
 test "a removed lantern's number isn't used again" with scenarios {
   with_tool(() => {
     expect without_strips(output_of("add 3 at 0; remove 2-9; add at 50; list; remove 1-4; list"))
@@ -187,7 +274,7 @@ test "a script stops at its first mistake" with scenarios {
       stderr: "lanterns: line 2: can't understand 'dance'. Try help\n",
     }
 
-    for needs_lanterns in ["flashes", "watch", "run 1", "settle", "settle within 1"] {
+    for needs_lanterns in ["flashes", "watch", "run 1", "settle", "settle within 1", "compare 75"] {
       expect_mistake(needs_lanterns, "line 1: the garden is empty. Add a lantern first")
     }
 
@@ -278,7 +365,9 @@ test "the end of input at a terminal ends the prompt's line" with scenarios {
 test "help has every command, and a bad option exits with 2" with scenarios {
   with_tool(() => {
     help = output_of("help")
-    for name in ["add", "remove", "nudge", "watch", "run", "settle", "list", "flashes", "quit"] {
+    for name in [
+      "add", "remove", "nudge", "watch", "run", "settle", "compare", "list", "flashes", "quit",
+    ] {
       expect help.words().has(name)
     }
 

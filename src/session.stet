@@ -9,6 +9,7 @@ import ./garden { Delay, Garden, capacity, random_delays, weak_below }
 import ./settling
 import ./timer_queue { Lantern }
 import ./timing { Strength }
+import ./trials { Newcomers }
 
 // How long each strip of a run is shown to someone who's watching, before the next is drawn.
 const frame_time = 80ms
@@ -40,6 +41,9 @@ fn Session.carry_out(edit self, parsed: Command) {
     @garden == old @garden and identical(@rng, old @rng) and @has_quit == old @has_quit
   }
 
+  // A comparison leaves no trace.
+  claim if parsed is :compare(_, _, _) { identical(self, old self) }
+
   // None of its output is left in a buffer, where Ctrl-C during a later command would lose it.
   claim after Console.print(_) returned _ { Stdout.flush called }
 
@@ -50,6 +54,7 @@ fn Session.carry_out(edit self, parsed: Command) {
     :watch(rounds) => @watch(rounds)
     :run(rounds) => @run(rounds)
     :settle(limit) => @settle(limit)
+    :compare(strengths, newcomers, limit) => @compare(strengths, newcomers, limit)
     :list => @list()
     :flashes(count) => @flashes(count)
     :help => Console.print(command.help)
@@ -149,6 +154,21 @@ fn Session.settle(edit self, limit: Count?) {
   Console.print("{verdict} after {@progress_since(flashes_before)}.")
 }
 
+fn Session.compare(self, strengths: [Strength], newcomers: Newcomers?, limit: Count?) {
+  // A mistake in any trial is found before anything is printed.
+  claim if fails { Console.print never called }
+
+  if newcomers is none { @need_lanterns() }
+
+  // The weakest has the least room.
+  @need_room(newcomers?.count else 0, strengths.min() else panic("there's a strength"))
+  print_now(display.comparison_heading())
+  for strength in strengths {
+    summary = trials.summarize(trials.run(@garden, strength, newcomers, limit))
+    print_now(display.comparison_row(strength, summary))
+  }
+}
+
 fn Session.list(self) {
   if @garden.size() == 0 { Console.print("The garden is empty.") }
   for timer in @garden.queue.timers { Console.print(display.timer_line(timer)) }
@@ -165,9 +185,13 @@ fn draw_frame(garden: Garden, is_watched: Bool) {
   // It's written out at once, since the next strip may be hours away.
   claim after Console.print(_) returned _ { Stdout.flush called }
 
-  Console.print(display.row(garden))
-  flush()
+  print_now(display.row(garden))
   if is_watched { _ = tasks.sleep(frame_time) }
+}
+
+fn print_now(line: Str) {
+  Console.print(line)
+  flush()
 }
 
 // If output is lost, the runtime says so and exits with 101.

@@ -13,13 +13,13 @@ pub data Trial { seed: Int?, outcome: Outcome }
 // Only one copy of the garden is held at a time.
 pub fn run(garden: Garden, strength: Strength, newcomers: Newcomers?, limit: Int?) -> List<Trial> {
   adding =
-    newcomers else return [Trial { seed: none, outcome: run_one(garden, strength, [], limit) }]
+    newcomers else return [Trial { seed: none, outcome: run_one(copy garden, strength, [], limit) }]
 
   var trials = List<Trial>()
   for seed in adding.first_seed..=adding.last_seed {
     var rng = random.new(seed)
     delays = random_delays(edit rng, adding.count)
-    trials.push(Trial { seed, outcome: run_one(garden, strength, delays, limit) })
+    trials.push(Trial { seed, outcome: run_one(copy garden, strength, delays, limit) })
   }
 
   trials
