@@ -1,6 +1,7 @@
 // These tests run the real main on a simulated machine.
 import tasks
 import server/scenarios { CommandResult, becomes_true, run_command, start_command }
+import ./timing { Strength }
 
 fn with_tool(scene: fn()) { scenarios.run(main, autostart: false, scene) }
 
@@ -212,6 +213,78 @@ test "compare tries newcomers in a settled garden, and marks the unsettled" with
       "     75       6       6      11      14      16       6",
       "     90       6       3      14      16     >17       3",
     ]
+  })
+}
+
+type Few = Int where 1 <= it <= 4
+type Percent = Int where 0 <= it <= 99
+type Rounds = Int where 1 <= it <= 120
+type Seed = Int where 1 <= it <= 1_000_000
+
+// None of these draws a random number, so an `add N` that follows is the first to.
+type Step = add(Few, Percent) | replace_first(Percent) | flashes(Few) | nudge(Strength) | settle
+type History = List<Step> where it.size <= 5
+
+fn script_of(history: History) -> Text {
+  var script = "add 2 at 30", first = 1
+  for step in history {
+    script.add(match step {
+      :add(count, percent) => "; add {count} at {percent}"
+      :replace_first(percent) => "; remove {first}; add at {percent}"
+      :flashes(count) => "; flashes {count}"
+      :nudge(strength) => "; nudge {strength}"
+      :settle => "; settle within 50"
+    })
+
+    if step is :replace_first(_) { first += 1 }
+  }
+
+  script
+}
+
+// Whether the last `settle` in this script gave up, and the rounds that it ran.
+fn real_ending(script: Str, seed: Int) -> (Bool, Int) {
+  output = output_of(script, "--seed {seed}")
+  match (output.lines().last() else "").words().list() {
+    ["Settled", "after", rounds, ..] => (false, rounds.to_int() else panic("it's a number"))
+    ["Not", "settled", "after", rounds, ..] => (true, rounds.to_int() else panic("it's a number"))
+    else => panic("it ends with settle")
+  }
+}
+
+// The row that the ticket describes, for trials whose seeds go up from `first_seed`.
+fn row_for(strength: Int, endings: [(Bool, Int)], first_seed: Int?) -> Text {
+  ranked = endings.sorted()
+  rounds = [1, (ranked.size + 1) / 2, ranked.size].map(
+    place => "{if ranked[place - 1].0 { ">" } else { "" }}{ranked[place - 1].1}"
+  )
+  slowest = endings.find(ranked[ranked.size - 1]) else panic("it's one of them")
+  seed = if first_seed is some(first) { "{first + slowest}" } else { "-" }
+  "{strength} {endings.size} {endings.count(ending => not ending.0)} {rounds.join(" ")} {seed}"
+}
+
+test "trials take the rounds that the real garden does, and leave no trace" (
+  history: History,
+  strength: Strength,
+  newcomers: Few,
+  first_seed: Seed,
+  seeds: Few,
+  limit: Rounds,
+) with scenarios {
+  before = script_of(history)
+  adding = "adding {newcomers} seeds {first_seed}-{first_seed + seeds - 1}"
+  compare = "compare {strength} within {limit}; compare 60 {strength} {adding} within {limit}"
+  with_tool(() => {
+    table = comparison_between(before, compare, "nudge; add 2; flashes; list")
+    rows = table.map(line => line.words().list().join(" "))
+
+    real = "{before}; nudge {strength}"
+    expect rows[1] == row_for(strength, [real_ending("{real}; settle within {limit}", 1)], none)
+    endings = List.filled_by(seeds, i => {
+      real_ending("{real}; add {newcomers}; settle within {limit}", first_seed + i)
+    })
+
+    expect rows[4] == row_for(strength, endings, first_seed)
   })
 }
 
@@ -429,5 +502,13 @@ test "memory doesn't grow with the lines read, or the lanterns that come and go"
   for lantern in 1..=40_000 { script.add("add; flashes 1; remove {lantern}\n") }
   with_little_memory(() => {
     expect output_of(script).contains("Added lantern 40001, making 2.")
+  })
+}
+
+// Keeping each trial's garden would take 10 MB.
+test "trials don't pile up gardens in memory" with scenarios {
+  with_little_memory(() => {
+    expect output_of("add 100; compare 40 75 adding 100 seeds 1-1000 within 1")
+      .ends_with("     75    1000       0      >1      >1      >1       1\n")
   })
 }

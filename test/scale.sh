@@ -28,3 +28,22 @@ for start in '' 'at 0'; do
   [ "$(grep -c 'is due' out)" = 50001 ]
   [ "$(awk '$4 ~ /^flashes/ && ($3 == 1 || $3 > 50000)' out | wc -l)" -eq 100002 ]
 done
+
+# The most seeds, and the largest trials at a weak strength and a strong one.
+run 'compare 10 75 adding 6 seeds 1-10000'
+[ "$(awk '$2 == 10000 && $3 == 10000' out | wc -l)" -eq 2 ]
+run 'add 5000; compare 1 49 adding 5000 seeds 1-10 within 20'
+grep -qx '     49      10       0     >20     >20     >20       1' out
+run 'add 50000; compare 50 99 adding 50000 seeds 1-3 within 5; settle within 5'
+grep -qx '     99       3       0      >5      >5      >5       1' out
+grep -qxF 'Not settled after 5 rounds (250,000 flashes).' out
+
+# A crowd settles at the weakest strength and the strongest.
+for strength in 1 99; do
+  run "nudge $strength; add 100 at 0; settle"
+  expect_even
+done
+
+# The ticket's own figures: 100 lanterns take 470 to 2,351 rounds over seeds 1 to 8.
+run 'compare 75 adding 100 seeds 1-8'
+[ "$(awk 'NR == 2 { print $4, $6 }' out)" = '470 2351' ]
