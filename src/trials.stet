@@ -37,9 +37,19 @@ pub data Summary { trials: Int, settled: Int, fewest: Outcome, median: Outcome, 
 // A trial that didn't settle ranks above all that did, even one that settled on the last round.
 fn Trial.rank(self) -> (Bool, Int) { (not @outcome.has_settled, @outcome.rounds) }
 
+// The order that the claims ask for. It's kept apart from the code's own ranking.
+spec fn is_faster(a: Outcome, b: Outcome) -> Bool {
+  if a.has_settled == b.has_settled { a.rounds < b.rounds } else { a.has_settled }
+}
+
 // Of trials that tie as the slowest, it picks the first.
 pub fn summarize(trials: [Trial]) -> Summary {
   require trials.size > 0
+
+  claim trials.any(trial => trial.outcome == result.fewest)
+  claim every trial in trials { not is_faster(trial.outcome, result.fewest) }
+  claim every trial in trials { not is_faster(result.slowest.outcome, trial.outcome) }
+  claim trials.first_where(trial => trial.outcome == result.slowest.outcome) == result.slowest
 
   ranked = trials.sorted_by(trial => trial.rank())
   Summary {
