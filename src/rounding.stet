@@ -25,7 +25,6 @@ pub proof fn stalls_only_when_even(gaps: [Gap], strength: Strength, place: Int) 
   // Cut the ring at this gap, so that both ends are near it.
   ring = gaps[place..] + gaps[..place]
   prove ring.sum() == period
-  prove drifts_by(ring, step)
   sum_is_near(ring, step, gaps[place], step)
 }
 
@@ -45,6 +44,5 @@ proof fn sum_is_near(gaps: [Gap], step: Int, level: Int, distance: Int) {
   if count >= 2 {
     inner = gaps[1..count - 1]
     sum_is_near(inner, step, level, distance + step)
-    prove gaps.sum() == gaps[0] + inner.sum() + gaps[count - 1]
   }
 }
