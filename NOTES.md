@@ -1,7 +1,10 @@
 # Notes
 
 ## Open questions
-None.
+- What should `hurry` do to a lantern that's due in less than P% of a period? The ticket would put its
+  flash before the clock, which breaks rule 3. So that's a mistake, which moves none of the lanterns
+  named, and says how far they can go. It could make such a lantern due at once instead, but then it
+  would move by less than P, and hurrying a range would bunch its lanterns together.
 
 ## Rules that must always hold
 1. Every living lantern has exactly one pending timer.
@@ -10,7 +13,8 @@ None.
 4. Lanterns flash in the order that a slow scan of all the timers would give.
 5. A lantern moves its next flash towards the midpoint of the flashes on either side of its own, and
    never past it. It goes the share of the way that the strength gives at that moment, less any part
-   of a tick. Setting the strength moves no timer.
+   of a tick. Setting the strength moves no timer. The one exception is that a hurried lantern drops
+   any nudge that was on its way to it.
 6. At every allowed strength, the garden settles when left alone. Once settled it stays within 1% of
    even, however I then change the strength.
 7. A hundred lanterns run through several million flashes in seconds, and memory doesn't grow.
@@ -18,11 +22,14 @@ None.
 9. `compare` leaves no trace. Whatever follows gives the same output as if it had never been typed.
 10. A trial takes exactly the rounds that the real garden would, with that strength and those
     newcomers.
+11. `hurry` moves only the lanterns that I name.
+12. Left alone after a `hurry`, the garden settles again.
 
 ## Other rules
 - A garden holds at most 100,000 lanterns. In a much larger one, nudges lost to rounding could keep
   it from settling. A command that would break both this limit and that of 10,000 is told of 10,000.
-- A large garden gets no warning that it will be slow, and every `add` or `remove` draws its strip.
+- A large garden gets no warning that it will be slow, and every `add`, `remove` or `hurry` draws
+  its strip.
 - The clock rests on the latest flash, so an empty garden can't be run.
 - A new lantern counts the garden's latest flash as seen. The very first flash has none before it,
   and isn't nudged.
@@ -39,7 +46,8 @@ None.
 - "Off by" is measured between the pending timers, and is rounded up.
 - A start is a whole number of ticks, so a percentage that needs more than 10 decimal places is
   refused, and not rounded. A count is written in digits alone.
-- Removing a range skips the numbers that aren't living, and is a mistake if none is.
+- Removing or hurrying a range skips the numbers that aren't living, and is a mistake if none is.
+- A lantern can be hurried to the very tick that the clock rests on, even if it has just flashed there.
 - A mistake changes nothing, and drops the rest of its line. At a prompt, the session goes on.
 - A blank command is skipped.
 - There's a prompt only if both the input and the output are a terminal.
