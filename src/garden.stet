@@ -28,6 +28,9 @@ pub fn random_delays(edit rng: random.Rng, count: Int) -> List<Delay> {
   List.filled_by(count, _ => Delay(rng.below(period)))
 }
 
+// The ticks by which a lantern's next flash is made earlier.
+pub type Lead = Int where 0 < it < period
+
 // `gap` is the time since the flash before. The garden's first flash has none.
 pub data Flash { lantern: Lantern, at: Time, gap: Gap? }
 
@@ -164,6 +167,38 @@ pub fn Garden.remove(edit self, first: Lantern, last: Lantern) {
   claim if @size() == (old self).size() { self == old self }
 
   @queue.cancel(first, last)
+  if @watcher is some(watcher) and first <= watcher.lantern <= last { @watcher = none }
+}
+
+// Makes the next flash earlier for the living lanterns that are numbered from first to last.
+pub fn Garden.hurry(edit self, first: Lantern, last: Lantern, lead: Lead) {
+  // None of them may end up in the past.
+  proved require every timer in @queue.items() {
+    if first <= timer.lantern <= last { timer.at - lead >= @now }
+  }
+
+  // Those lanterns move by just that much, and no others move at all.
+  claim every lantern: Lantern { @is_living(lantern) == (old self).is_living(lantern) }
+  claim every timer in (old @queue).items() {
+    if first <= timer.lantern <= last {
+      @queue.has(Timer { at: timer.at - lead, lantern: timer.lantern })
+    } else {
+      @queue.has(timer)
+    }
+  }
+
+  // A nudge that's on its way is dropped if its lantern was hurried, and is otherwise kept.
+  claim @watcher
+    == if old @watcher is some(watcher) and not (first <= watcher.lantern <= last) {
+      watcher
+    } else {
+      none
+    }
+
+  // It runs no flash.
+  claim self == Garden { ..old self, queue: @queue, watcher: @watcher }
+
+  @queue.bring_forward(first, last, lead)
   if @watcher is some(watcher) and first <= watcher.lantern <= last { @watcher = none }
 }
 

@@ -44,6 +44,15 @@ fn Model.flash(edit self) -> (Int, i128) {
   (@lanterns[first].number, now)
 }
 
+fn Model.hurry(edit self, first: Int, last: Int, ticks: Int) {
+  for edit lantern in @lanterns {
+    if first <= lantern.number <= last {
+      lantern.timer -= ticks
+      lantern.previous_and_own = none
+    }
+  }
+}
+
 // The named delays make ties, and gaps of one tick or a whole period, common.
 type Start = at_once | next_tick | halfway | last_tick | anywhere(Delay)
 type Number = Int where 0 <= it <= 12
@@ -53,6 +62,7 @@ type Step =
   | add(List<Start>)
   | remove(Number)
   | remove_range(Number, Number)
+  | hurry(first: Number, others: Number, Start)
   | flash
   | flashes(Count)
   | set_strength(Strength)
@@ -83,6 +93,15 @@ fn remove_from_both(edit garden: Garden, edit model: Model, first: Int, last: In
   model.lanterns.retain(lantern => lantern.number < first or lantern.number > last)
 }
 
+// A hurry that's too long stops at the clock's own tick, which makes that case common.
+fn hurry_both(edit garden: Garden, edit model: Model, first: Int, last: Int, wanted: Delay) {
+  named = model.lanterns.filter(lantern => first <= lantern.number <= last)
+  soonest = named.map(lantern => lantern.timer).min() else return
+  lead = Lead.of(min(wanted, Int(soonest - garden.now))) else return
+  garden.hurry(first, last, lead)
+  model.hurry(first, last, lead)
+}
+
 fn expect_same_timers(garden: Garden, model: Model) {
   expect garden.queue.timers.map(timer => (timer.lantern, timer.at)).sorted()
     == model.lanterns.map(lantern => (lantern.number, lantern.timer))
@@ -100,6 +119,8 @@ test "flashes and timers match a slow scan of lanterns that each think for thems
       }
       :remove(number) => remove_from_both(edit garden, edit model, number, number)
       :remove_range(first, last) => remove_from_both(edit garden, edit model, first, last)
+      :hurry(first, others, lead) =>
+        hurry_both(edit garden, edit model, first, first + others, lead.delay())
       :flash => flash_both(edit garden, edit model, 1)
       :flashes(count) => flash_both(edit garden, edit model, count)
       :set_strength(strength) => {
@@ -121,6 +142,19 @@ test "a hundred lanterns match the slow scan while others come and go" {
     flash_both(edit garden, edit model, 1 + rng.below(300))
     first = rng.below(model.added)
     remove_from_both(edit garden, edit model, first, first + 2)
+    expect_same_timers(garden, model)
+  }
+}
+
+test "a hundred lanterns match the slow scan while some are hurried" {
+  var garden = Garden.new(), model = Model {}, rng = random.new(1)
+  delays = random_delays(edit rng, 100)
+  garden.add(delays)
+  for delay in delays { model.add(delay) }
+  for _ in 0..300 {
+    flash_both(edit garden, edit model, rng.below(30))
+    first = 1 + rng.below(100)
+    hurry_both(edit garden, edit model, first, first + rng.below(20), Delay(rng.below(period / 10)))
     expect_same_timers(garden, model)
   }
 }
@@ -166,6 +200,15 @@ test "a lantern that's removed just after its flash isn't brought back by its nu
   _ = next_flashes(edit garden, 2)
   garden.remove(2, 2)
   expect next_flashes(edit garden, 4).map(flash => flash.0) == [3, 1, 3, 1]
+}
+
+test "a hurry drops the nudge on its way to that lantern, and to no other" {
+  (hurried, due) = each((2, 14 * tenth), (1, 14_625 * tenth / 1000))
+  var garden = Garden.new()
+  garden.add([tenth, 5 * tenth, 8 * tenth])
+  _ = next_flashes(edit garden, 2)
+  garden.hurry(hurried, hurried, tenth)
+  expect next_flashes(edit garden, 3)[2] == (2, due)
 }
 
 test "the clock runs on past 64 bits" {

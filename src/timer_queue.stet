@@ -109,6 +109,24 @@ pub fn TimerQueue.reschedule(edit self, lantern: Lantern, at: Time) {
   }
 }
 
+// Makes the timers of the lanterns from first to last earlier. Like `push_all`, it sorts just once.
+pub fn TimerQueue.bring_forward(edit self, first: Lantern, last: Lantern, ticks: Int) {
+  claim @timers.size == old @timers.size
+  claim every each: Lantern { @has_lantern(each) == (old self).has_lantern(each) }
+  claim every timer in (old self).items() {
+    @has(
+      if first <= timer.lantern <= last { Timer { ..timer, at: timer.at - ticks } } else { timer }
+    )
+  }
+
+  var all = @timers.map(timer => {
+    if first <= timer.lantern <= last { Timer { ..timer, at: timer.at - ticks } } else { timer }
+  })
+
+  all.sort_with((a, b) => a.is_before(b))
+  @timers = Deque.of(all)
+}
+
 // Drops the timers of the lanterns from first to last.
 pub fn TimerQueue.cancel(edit self, first: Lantern, last: Lantern) {
   claim every each: Timer {

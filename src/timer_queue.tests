@@ -6,6 +6,7 @@ type Step =
   | push_all(List<Small>)
   | pop
   | reschedule(which: u8, at: Small)
+  | bring_forward(first: Small, last: Small, ticks: Small)
   | cancel(first: Small, last: Small)
 
 test "it agrees with a list that's sorted after every step" (steps: List<Step>) {
@@ -31,6 +32,12 @@ test "it agrees with a list that's sorted after every step" (steps: List<Step>) 
         edit timer = model[Int(which) % model.size]
         timer.at = at
         queue.reschedule(timer.lantern, at)
+      }
+      :bring_forward(first, last, ticks) => {
+        queue.bring_forward(first, last, ticks)
+        for edit timer in model {
+          if first <= timer.lantern <= last { timer.at -= ticks }
+        }
       }
       :cancel(first, last) => {
         queue.cancel(first, last)
