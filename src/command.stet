@@ -1,5 +1,5 @@
 // Reads the commands that a user types.
-import ./garden { Delay }
+import ./garden { Delay, Lead }
 import ./timer_queue { Lantern }
 import ./timing { Strength }
 import ./trials { Newcomers }
@@ -9,6 +9,7 @@ pub type Count = Int where it >= 1
 pub type Command =
   | add(count: Count, delay: Delay?)  // With no delay, each lantern gets a random one.
   | remove(first: Lantern, last: Lantern)
+  | hurry(first: Lantern, last: Lantern, lead: Lead)
   | nudge(Strength?)  // With no strength, it only prints the one that's set.
   | watch(rounds: Count)
   | run(rounds: Count)
@@ -26,6 +27,9 @@ pub const help = """
   add [N]          add N lanterns, which first flash at random times in the next period
   add [N] at P     add N lanterns that first flash together, P% of a period from now
   remove A[-B]     remove lantern A, or all those from A to B
+  hurry A[-B] by P
+                   make the next flash of A, or of each from A to B, come P% of a period
+                   earlier. It can't be earlier than now
   nudge [S]        nudge S% of the way to the midpoint, from 1 to 99, or show the strength
   watch [N]        run N rounds, and draw the strip after each
   run N            run N rounds at full speed, and draw the strip at the end
@@ -56,7 +60,14 @@ pub fn parse(text: Str) -> Command? {
     ["add", "at", percent] => :add(1, parse_delay(percent))
     ["add", count] => :add(parse_count(count), none)
     ["add", count, "at", percent] => :add(parse_count(count), parse_delay(percent))
-    ["remove", range] => parse_removal(range)
+    ["remove", range] => {
+      (first, last) = parse_range(range)
+      :remove(first, last)
+    }
+    ["hurry", range, "by", percent] => {
+      (first, last) = parse_range(range)
+      :hurry(first, last, parse_lead(percent))
+    }
     ["nudge"] => :nudge(none)
     ["nudge", strength] => :nudge(parse_strength(strength))
     ["watch"] => :watch(default_rounds)
@@ -90,24 +101,28 @@ fn parse_strength(word: Str) -> Strength {
 }
 
 // With this many places, the last digit of a percentage is one tick.
-type Percent = Decimal(10)
+pub type Percent = Decimal(10)
+
+fn read_ticks(word: Str) -> Int? { Percent.read(word.trim_suffix("%"))?.units }
 
 fn parse_delay(word: Str) -> Delay {
-  if Percent.read(word.trim_suffix("%")) is some(percent)
-      and Delay.of(percent.units) is some(delay) {
-    return delay
-  }
-
+  if read_ticks(word) is some(ticks) and Delay.of(ticks) is some(delay) { return delay }
   expected = "a percentage from 0 to just under 100, with at most 10 decimal places"
   fail Mistake { message: "expected {expected}, but got '{word}'" }
 }
 
-fn parse_removal(range: Str) -> Command {
+fn parse_lead(word: Str) -> Lead {
+  if read_ticks(word) is some(ticks) and Lead.of(ticks) is some(lead) { return lead }
+  expected = "a percentage above 0 and under 100, with at most 10 decimal places"
+  fail Mistake { message: "expected {expected}, but got '{word}'" }
+}
+
+fn parse_range(range: Str) -> (Lantern, Lantern) {
   (from, to) = range.cut('-')
   if from.parse_digits(10) is some(first)
       and (to else from).parse_digits(10) is some(last)
       and first <= last {
-    return :remove(first, last)
+    return (first, last)
   }
 
   fail Mistake { message: "expected a lantern's number or a range such as 3-7, but got '{range}'" }

@@ -36,6 +36,22 @@ test "a delay is less than a period, and a whole number of ticks" {
   expect parse("add at {word}") fails Mistake { .. }
 }
 
+test "a hurry names lanterns as remove does, and a percentage as add does" {
+  expect parse("hurry 2 by 12.5%") == :hurry(2, 2, period / 8)
+  expect parse("hurry 4-9 by 0.0000000001") == :hurry(4, 9, 1)
+  expect parse("hurry 4-4 by 99.9999999999") == :hurry(4, 4, period - 1)
+}
+
+test "a hurry is more than nothing, less than a period, and a whole number of ticks" {
+  word = each("0", "0.0%", "-0", "100", "-1", "nan", "%", "0.00000000001", "99999999999999999999")
+  expect reason_for_refusing("hurry 1 by {word}").contains("above 0 and under 100")
+}
+
+test "a hurry has a whole range, and then its percentage" {
+  rest = each("", "2", "2 by", "by 5", "2 5", "2 at 5", "3- by 5", "7-3 by 5", "2 by 5 by 5")
+  expect parse("hurry {rest}") fails Mistake { .. }
+}
+
 test "a strength is a whole number from 1 to 99, in digits" {
   word = each("0", "100", "-1", "+40", "40.0", "0.4", "%", "40%%", "40 %", "99999999999999999999")
   expect parse("nudge {word}") fails Mistake { .. }

@@ -2,12 +2,12 @@
 import random
 import system { Stdout }
 import tasks
-import ./command { Command, Count, Mistake }
+import ./command { Command, Count, Mistake, Percent }
 import ./display
 import ./evenness
-import ./garden { Delay, Garden, capacity, random_delays, weak_below }
+import ./garden { Delay, Garden, Lead, capacity, random_delays, weak_below }
 import ./settling
-import ./timer_queue { Lantern }
+import ./timer_queue { Lantern, Timer }
 import ./timing { Strength }
 import ./trials { Newcomers }
 
@@ -50,6 +50,7 @@ fn Session.carry_out(edit self, parsed: Command) {
   match parsed {
     :add(count, delay) => @add(count, delay)
     :remove(first, last) => @remove(first, last)
+    :hurry(first, last, lead) => @hurry(first, last, lead)
     :nudge(strength) => @nudge(strength)
     :watch(rounds) => @watch(rounds)
     :run(rounds) => @run(rounds)
@@ -90,13 +91,45 @@ fn Session.remove(edit self, first: Lantern, last: Lantern) {
   size_before = @garden.size()
   @garden.remove(first, last)
   removed = size_before - @garden.size()
-  if removed == 0 {
-    numbers = if first == last { "{first}" } else { "{first}-{last}" }
-    fail Mistake { message: "no living lantern is numbered {numbers}" }
-  }
-
+  if removed == 0 { fail none_living(first, last) }
   Console.print("Removed {removed.with_noun("lantern", "lanterns")}, leaving {@garden.size()}.")
   @draw()
+}
+
+fn Session.hurry(edit self, first: Lantern, last: Lantern, lead: Lead) {
+  // It's a mistake only if none of them is living, or if one would be due in the past.
+  spec named = (old @garden).queue.items().filter(timer => first <= timer.lantern <= last)
+  claim fails == (named.is_empty() or named.any(timer => timer.at - lead < old @garden.now))
+
+  // It moves those lanterns and no others, runs no flash, and draws no random number.
+  claim every timer in (old @garden).queue.items() {
+    if succeeds and first <= timer.lantern <= last {
+      @garden.queue.has(Timer { at: timer.at - lead, lantern: timer.lantern })
+    } else {
+      @garden.queue.has(timer)
+    }
+  }
+
+  claim @garden.ran_on_from(old @garden) and @garden.now == old @garden.now
+  claim @garden.flash_count == old @garden.flash_count and identical(@rng, old @rng)
+
+  timers = @garden.queue.timers.filter(timer => first <= timer.lantern <= last)
+  soonest = timers.first() else fail none_living(first, last)
+  wait = Int(soonest.at - @garden.now)
+  if lead > wait {
+    percent = Percent.units(wait).text().without_trailing_zeros()
+    due = "lantern {soonest.lantern} is due in {percent}% of a period"
+    fail Mistake { message: "{due}, and can't be hurried into the past" }
+  }
+
+  @garden.hurry(first, last, lead)
+  Console.print("Hurried {timers.size.with_noun("lantern", "lanterns")}.")
+  @draw()
+}
+
+fn none_living(first: Lantern, last: Lantern) -> Mistake {
+  numbers = if first == last { "{first}" } else { "{first}-{last}" }
+  Mistake { message: "no living lantern is numbered {numbers}" }
 }
 
 fn Session.nudge(edit self, wanted: Strength?) {
