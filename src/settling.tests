@@ -1,5 +1,5 @@
 import random
-import ./garden { Delay, capacity }
+import ./garden { Delay, Lead, capacity }
 import ./timing { Gap, Strength, period }
 
 // Checks the next five rounds by the flashes' times alone: each lantern keeps its turn, and each
@@ -26,6 +26,15 @@ fn settle_and_check(edit garden: Garden) {
   expect_settled(garden)
 }
 
+// A hurry that's too long stops at the clock's own tick.
+fn hurry_at_most(edit garden: Garden, first: Int, last: Int, wanted: Int) {
+  named = garden.queue.timers.filter(timer => first <= timer.lantern <= last)
+  soonest = named.first() else return
+  if Lead.of(min(wanted, Int(soonest.at - garden.now))) is some(lead) {
+    garden.hurry(first, last, lead)
+  }
+}
+
 type Few = Int where 1 <= it <= 6
 type Number = Int where 1 <= it <= 12
 
@@ -33,6 +42,7 @@ type Change =
   | add(Delay)
   | add_together(Few, Delay)
   | remove(Number)
+  | hurry(first: Few, count: Few, Lead)
   | flashes(Few)
   | set_strength(Strength)
   | settle
@@ -46,6 +56,7 @@ test "it settles after any history, and stays settled" (changes: Changes) {
       :add(delay) => garden.add([delay])
       :add_together(count, delay) => garden.add(List.filled(count, delay))
       :remove(number) => garden.remove(number, number)
+      :hurry(first, count, lead) => hurry_at_most(edit garden, first, first + count - 1, lead)
       :flashes(count) => if garden.size() > 0 {
         for _ in 0..count { _ = garden.flash() }
       }
@@ -87,6 +98,35 @@ test "a hundred lanterns settle, and again when half leave and others come" {
   garden.remove(1, 50)
   settle_and_check(edit garden)
   garden.add(List.filled(7, Delay(0)))
+  settle_and_check(edit garden)
+}
+
+test "a settled garden settles again after a hurry, at every strength" {
+  var garden = Garden.new()
+  garden.set_strength(Strength(each(1..=99)))
+  garden.add(evenly(each(1, 2, 3, 6)))
+  settle_and_check(edit garden)
+
+  // Each is hurried a little, onto its neighbor's tick, and past all the others.
+  for place in 0..garden.size() {
+    for lead in [period / 20, period / garden.size(), period - 1] {
+      lantern = garden.queue.timers[place].lantern
+      hurry_at_most(edit garden, lantern, lantern, min(lead, period - 1))
+      settle_and_check(edit garden)
+    }
+  }
+}
+
+test "a garden settles after every lantern is hurried to the clock's own tick" {
+  var garden = Garden.new()
+  garden.set_strength(Strength(each(1, 50, 75, 99)))
+  garden.add(evenly(each(1..=12)))
+  settle_and_check(edit garden)
+  for lantern in 1..=garden.size() {
+    for _ in 0..2 { hurry_at_most(edit garden, lantern, lantern, period / 2) }
+  }
+
+  expect garden.queue.timers.all(timer => timer.at == garden.now)
   settle_and_check(edit garden)
 }
 

@@ -29,6 +29,18 @@ for start in '' 'at 0'; do
   [ "$(awk '$4 ~ /^flashes/ && ($3 == 1 || $3 > 50000)' out | wc -l)" -eq 100002 ]
 done
 
+# Half of the largest garden is hurried past the rest, and then all of it is hurried to the clock.
+run 'add 100000 at 90; hurry 50001-100000 by 80; hurry 1-100000 by 10; flashes 100000'
+grep -qxF 'Hurried 100,000 lanterns.' out
+grep -qxF '0.000000000000  lantern 50001 flashes' out
+grep -qxF '0.800000000000  lantern 1 flashes, after a gap of 0.800000000000' out
+
+# A settled crowd recovers from a hurry, at the weakest strength, the usual one and the strongest.
+for strength in 1 75 99; do
+  run "add 100 at 0; settle; nudge $strength; hurry 41-60 by 15.5; settle"
+  expect_even
+done
+
 # The most seeds, and the largest trials at a weak strength and a strong one.
 run 'compare 10 75 adding 6 seeds 1-10000'
 [ "$(awk '$2 == 10000 && $3 == 10000' out | wc -l)" -eq 2 ]
