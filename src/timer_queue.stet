@@ -114,15 +114,18 @@ pub fn TimerQueue.bring_forward(edit self, first: Lantern, last: Lantern, ticks:
   claim @timers.size == old @timers.size
   claim every each: Lantern { @has_lantern(each) == (old self).has_lantern(each) }
   claim every timer in (old self).items() {
-    @has(
-      if first <= timer.lantern <= last { Timer { ..timer, at: timer.at - ticks } } else { timer }
-    )
+    spec shift = if first <= timer.lantern <= last { ticks } else { 0 }
+    any moved in @items() {
+      moved.lantern == timer.lantern and moved.at == timer.at - shift
+    }
   }
 
-  var all = @timers.map(timer => {
+  var all = replace(edit @timers, Deque()).into_list().map(timer => {
     if first <= timer.lantern <= last { Timer { ..timer, at: timer.at - ticks } } else { timer }
   })
 
+  prove all.all_distinct(timer => timer.lantern)
+  prove every i, timer in (old self).items() { all[i].lantern == timer.lantern and all.has(all[i]) }
   all.sort_with((a, b) => a.is_before(b))
   @timers = Deque.of(all)
 }
