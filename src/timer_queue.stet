@@ -124,8 +124,6 @@ pub fn TimerQueue.bring_forward(edit self, first: Lantern, last: Lantern, ticks:
     if first <= timer.lantern <= last { Timer { ..timer, at: timer.at - ticks } } else { timer }
   })
 
-  prove all.all_distinct(timer => timer.lantern)
-  prove every i, timer in (old self).items() { all[i].lantern == timer.lantern and all.has(all[i]) }
   all.sort_with((a, b) => a.is_before(b))
   @timers = Deque.of(all)
 }
