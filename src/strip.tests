@@ -1,4 +1,5 @@
-import ./garden { Delay }
+import random
+import ./garden { Delay, random_delays }
 
 fn strip_of(delays: [Delay]) -> Text {
   var garden = Garden.new()
@@ -68,4 +69,90 @@ test bar_for {
 
 test "a strip is always the same width" (delays: List<Delay>, copies: u8) {
   expect strip_of(delays + List.filled(copies, Delay(period - 1))).char_count() == width
+}
+
+type Many = Int where 21 <= it <= 400
+type Column = Int where 0 <= it < 60
+type Ticks = Int where -1 <= it <= 1
+
+type Group =
+  | scattered(Many, seed: Int)
+  | spaced(Many)
+  | clump(Many, Delay)
+  | clump_at_edge(Many, Column, Ticks)
+
+type Groups = List<Group> where 1 <= it.size <= 3
+data Crowd { groups: Groups, flashes: u8 }
+
+fn Group.delays(self) -> List<Delay> {
+  match self {
+    :scattered(count, seed) => {
+      var rng = random.new(seed)
+      random_delays(edit rng, count)
+    }
+    :spaced(count) => evenly(count)
+    :clump(count, delay) => List.filled(count, delay)
+    :clump_at_edge(count, column, ticks) =>
+      List.filled(count, Delay((column * period / 60 + ticks).floor_mod(period)))
+  }
+}
+
+fn Crowd.garden(self) -> Garden {
+  var garden = Garden.new()
+  for group in @groups {
+    garden.add(group.delays())
+    for _ in 0..Int(@flashes) { _ = garden.flash() }
+  }
+
+  garden
+}
+
+// The times at which each gap starts and ends.
+fn spans(garden: Garden) -> List<(Int, Int)> {
+  var times = garden.queue.timers.map(timer => Int(timer.at))
+  times.push(times[0] + period)
+  List.filled_by(garden.size(), i => (times[i], times[i + 1]))
+}
+
+test "no gap that's more than 50% off is hidden" (crowd: Crowd) {
+  garden = crowd.garden()
+  shown = draw(garden).char_list()
+  for (start, end) in spans(garden) {
+    at_middle = shown[(start + end) / 2 % period * 60 / period]
+    half_shares = 2 * (end - start) * garden.size()
+    if half_shares < period { expect at_middle is '▁' | '▒' }
+    if half_shares > 3 * period { expect at_middle is '▇' | '█' | '▒' }
+  }
+}
+
+// The slow model draws one column at a time, by asking every gap whether it touches that column.
+fn model_column(all_spans: [(Int, Int)], column: Int) -> Str {
+  var widths = List<Int>()  // An even share is 100 * period.
+  var has_wide_middle = false
+  for (start, end) in all_spans {
+    first = start * 60 / period
+    if first + (column - first).floor_mod(60) > end * 60 / period { continue }
+    scaled = 100 * (end - start) * all_spans.size
+    widths.push(scaled)
+    if scaled > 150 * period and (start + end) / 2 % period * 60 / period == column {
+      has_wide_middle = true
+    }
+  }
+
+  if widths.any(each => each < 50 * period) {
+    return if has_wide_middle { "▒" } else { "▁" }
+  }
+
+  if widths.any(each => each > 300 * period) { return "█" }
+  if widths.any(each => each > 150 * period) { return "▇" }
+  if widths.any(each => each < 90 * period) { return "▂" }
+  if widths.any(each => each > 110 * period) { return "▆" }
+  if widths.any(each => each < 99 * period) { return "▃" }
+  if widths.any(each => each > 101 * period) { "▅" } else { "▄" }
+}
+
+test "a crowd's strip matches a slow model" (crowd: Crowd) {
+  garden = crowd.garden()
+  all_spans = spans(garden)
+  expect draw(garden) == List.filled_by(60, column => model_column(all_spans, column)).join("")
 }
