@@ -44,6 +44,8 @@
 - A seed in `compare` is written as a count, so it can't be 0 or negative, as `--seed` can.
 - The line number in a script's mistake counts every line, including those with `compare`.
 - "Off by" is measured between the pending timers, and is rounded up.
+- In a strip, a gap touches the columns of the timers at both its ends. Its middle is its start plus
+  half its length, rounded down to a tick, and wraps around the period.
 - A start is a whole number of ticks, so a percentage that needs more than 10 decimal places is
   refused, and not rounded. A count is written in digits alone.
 - Removing or hurrying a range skips the numbers that aren't living, and is a mistake if none is.

@@ -45,6 +45,7 @@ pub const help = """
   A round has as many flashes as there are lanterns, and lasts about a period.
   In the strip, *3 is lantern 3, and # is several together. With more than 20
   lanterns it shows the gaps instead, from narrow ▁ through even ▄ to wide █.
+  ▒ has both a gap that's over 50% too narrow and the middle of one over 50% too wide.
   """
 
 const default_rounds = 20

@@ -668,6 +668,7 @@ test "help has every command, and a bad option exits with 2" with scenarios {
       expect help.words().has(name)
     }
 
+    expect help.contains("▒")
     expect run_command("--seed soon").exit_code == 2
   })
 }

@@ -61,9 +61,10 @@ fn bar_for(error: Int) -> Bar {
   if error <= 200 * one_percent { :very_wide } else { :huge }
 }
 
-// A column is only drawn as even if every gap that touches it is.
+// A column is only drawn as even if every gap that touches it is. Where a tiny gap would hide the
+// middle of one that's more than 50% too wide, the column is drawn as ▒.
 fn draw_bars(garden: Garden) -> Text {
-  var bars = [Bar.even; width]
+  var bars = [Bar.even; width], has_wide_middle = [false; width]
   for i, gap in spacing.gaps(garden) {
     start = garden.queue.timers[i].at
     bar = bar_for(spacing.error(gap, garden.size()))
@@ -71,7 +72,13 @@ fn draw_bars(garden: Garden) -> Text {
       edit shown = bars[(column_of(start) + step) % width]
       if bar.priority > shown.priority { shown = bar }
     }
+
+    if bar is :very_wide | :huge { has_wide_middle[column_of(start + gap / 2)] = true }
   }
 
-  bars.map(bar => bar.symbol).join("")
+  symbols = List.filled_by(width, column => {
+    if bars[column] is :tiny and has_wide_middle[column] { "▒" } else { bars[column].symbol }
+  })
+
+  symbols.join("")
 }
