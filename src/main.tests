@@ -158,7 +158,7 @@ test "settle within stops at its limit, and draws the last round once" with scen
       "Not settled after 6 rounds (30 flashes).",
       "     time  one period                                                    off by",
       "     10.5 |......*3..........*4..........*5..........*1..........*2....|   0.3%",
-      "Not settled after 1 round (5 flashes).",
+      "Even for 1 round (5 flashes), but it takes 2 to tell that it has settled.",
       "     time  one period                                                    off by",
       "     11.5 |......*3..........*4..........*5..........*1..........*2....|   0.2%",
       "     12.5 |......*3..........*4..........*5..........*1..........*2....|   0.1%",
@@ -167,6 +167,69 @@ test "settle within stops at its limit, and draws the last round once" with scen
       "     13.5 |......*3..........*4..........*5..........*1..........*2....|   0.1%",
       "     14.5 |......*3..........*4..........*5..........*1..........*2....|   0.1%",
       "Settled after 2 rounds (10 flashes).",
+    ]
+  })
+}
+
+test "one even round isn't called unsettled, though compare still marks it" with scenarios {
+  script = """
+    add 5 at 10
+    settle within 1
+    settle
+    settle within 1
+    compare 75 within 1
+    settle within 2
+    hurry 3 by 10
+    settle within 1
+    """
+  with_tool(() => {
+    expect output_of(script).lines() == [
+      "Added lanterns 1-5, making 5.",
+      "      0.0 |......#.....................................................| 400.0%",
+      "     time  one period                                                    off by",
+      "      0.1 |......#.....................................................| 400.0%",
+      "Not settled after 1 round (5 flashes).",
+      "     time  one period                                                    off by",
+      "      1.4 |......#.......*4............*5.............*1...............| 100.0%",
+      "      2.4 |.........*3....*4........*5...................*1.........*2.|  71.9%",
+      "      4.4 |.......*3.........*4.........*5............*1..........*2...|  17.8%",
+      "      8.5 |......*3..........*4..........*5..........*1..........*2....|   1.1%",
+      "     10.5 |......*3..........*4..........*5..........*1..........*2....|   0.3%",
+      "Settled after 10 rounds (50 flashes).",
+      "     time  one period                                                    off by",
+      "     11.5 |......*3..........*4..........*5..........*1..........*2....|   0.2%",
+      "Even for 1 round (5 flashes), but it takes 2 to tell that it has settled.",
+      "  nudge  trials settled  fewest  median    most    seed",
+      "     75       1       0      >1      >1      >1       -",
+      "     time  one period                                                    off by",
+      "     12.5 |......*3..........*4..........*5..........*1..........*2....|   0.1%",
+      "     13.5 |......*3..........*4..........*5..........*1..........*2....|   0.1%",
+      "Settled after 2 rounds (10 flashes).",
+      "Hurried 1 lantern.",
+      "     13.5 |*3................*4..........*5..........*1..........*2....|  50.1%",
+      "     time  one period                                                    off by",
+      "     14.5 |.....*3.........*4............*5..........*1........*2......|  18.8%",
+      "Not settled after 1 round (5 flashes).",
+    ]
+  })
+}
+
+test "a lone lantern's first round is even, and a clump's isn't" with scenarios {
+  script = "add at 25; settle within 1; remove 1; add 5 at 10; settle within 1"
+  with_tool(() => {
+    expect output_of(script).lines() == [
+      "Added lantern 1, making 1.",
+      "      0.0 |...............*1...........................................|   0.0%",
+      "     time  one period                                                    off by",
+      "      0.2 |...............*1...........................................|   0.0%",
+      "Even for 1 round (1 flash), but it takes 2 to tell that it has settled.",
+      "Removed 1 lantern, leaving 0.",
+      "      0.2 |............................................................|",
+      "Added lanterns 2-6, making 5.",
+      "      0.2 |.....................#......................................| 400.0%",
+      "     time  one period                                                    off by",
+      "      0.3 |..................*2.#......................................| 381.3%",
+      "Not settled after 1 round (5 flashes).",
     ]
   })
 }
