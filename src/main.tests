@@ -574,6 +574,30 @@ test "trials take the rounds that the real garden does, and leave no trace" (
   })
 }
 
+// Every command that can change a garden without adding, removing or hurrying a lantern.
+type Undisturbing = flashes(Few) | run(Few) | watch(Few) | nudge(Strength) | settle(limit: Few?)
+type LeftAlone = List<Undisturbing> where it.size <= 8
+
+test "a garden that was called settled is never called unsettled while it's left alone" (
+  history: History,
+  later: LeftAlone,
+) with scenarios {
+  commands = later.map(step => match step {
+    :flashes(count) => "flashes {count}"
+    :run(rounds) => "run {rounds}"
+    :watch(rounds) => "watch {rounds}"
+    :nudge(strength) => "nudge {strength}"
+    :settle(some(rounds)) => "settle within {rounds}"
+    :settle(none) => "settle"
+  })
+
+  with_tool(() => {
+    settled = output_of("{script_of(history)}; settle")
+    output = output_of("{script_of(history)}; settle; {commands.join("; ")}")
+    expect output.strip_prefix(settled) is some(rest) and not rest.contains("Not settled")
+  })
+}
+
 test "a cell has no commas, and grows if it has to" with scenarios {
   with_tool(() => {
     expect output_of("compare 1 adding 30 seeds 123456789 within 1000").lines()[1]
