@@ -24,6 +24,10 @@
     newcomers.
 11. `hurry` moves only the lanterns that I name.
 12. Left alone after a `hurry`, the garden settles again.
+13. In a crowd's strip, no gap that's more than 50% off is hidden. A narrow one shows as `▁` or `▒`,
+    and a wide one shows at its middle as `▇`, `█` or `▒`.
+14. Once `settle` has called a garden settled, it never calls it "Not settled" until I add, remove or
+    hurry a lantern.
 
 ## Other rules
 - A garden holds at most 100,000 lanterns. In a much larger one, nudges lost to rounding could keep
@@ -36,8 +40,9 @@
 - A flash that was seen still counts if its lantern is then removed.
 - A lantern that sees no other flash before its own next one isn't nudged.
 - Lanterns are numbered from 1, and a number is never used again.
-- `settle` stops after two rounds in a row of even gaps, so it needs at least two. Each `settle` counts
-  afresh, so `settle within 1` never says that it settled.
+- A round is even if the gap before each of its flashes is within 1% of even. Only `settle within 1`
+  says "Even for 1 round". A larger limit that ends on one even round says "Not settled", and
+  `compare` with `within 1` always shows `>1`.
 - The strength stays as it was set when the garden is emptied.
 - A trial is held to the limit on lanterns for its own strength, and not for the garden's.
 - `compare` checks all its trials before it prints anything, and takes at most 10,000 seeds.

@@ -33,7 +33,7 @@ pub const help = """
   nudge [S]        nudge S% of the way to the midpoint, from 1 to 99, or show the strength
   watch [N]        run N rounds, and draw the strip after each
   run N            run N rounds at full speed, and draw the strip at the end
-  settle           run until every gap is within 1% of even
+  settle           run until every gap is within 1% of even, for two rounds in a row
   settle within R  the same, but stop after R rounds at most
   compare S [S ...] [adding N seeds A[-B]] [within R]
                    settle copies of the garden at each strength, and tabulate their rounds.

@@ -534,6 +534,7 @@ fn real_ending(script: Str, seed: Int) -> (Bool, Int) {
   match (output.lines().last() else "").words().list() {
     ["Settled", "after", rounds, ..] => (false, rounds.to_int() else panic("it's a number"))
     ["Not", "settled", "after", rounds, ..] => (true, rounds.to_int() else panic("it's a number"))
+    ["Even", "for", "1", "round", ..] => (true, 1)
     else => panic("it ends with settle")
   }
 }
@@ -755,7 +756,7 @@ test "help has every command, and a bad option exits with 2" with scenarios {
       expect help.words().has(name)
     }
 
-    expect help.contains("▒")
+    expect help.contains("▒") and help.contains("two rounds in a row")
     expect run_command("--seed soon").exit_code == 2
   })
 }

@@ -183,8 +183,16 @@ fn Session.settle(edit self, limit: Count?) {
   })
 
   @draw()
-  verdict = if outcome.has_settled { "Settled" } else { "Not settled" }
-  Console.print("{verdict} after {@progress_since(flashes_before)}.")
+  progress = @progress_since(flashes_before)
+  verdict = if outcome.has_settled {
+    "Settled after {progress}."
+  } else if outcome.were_all_even {
+    "Even for {progress}, but it takes {settling.even_rounds_needed} to tell that it has settled."
+  } else {
+    "Not settled after {progress}."
+  }
+
+  Console.print(verdict)
 }
 
 fn Session.compare(self, strengths: [Strength], newcomers: Newcomers?, limit: Count?) {

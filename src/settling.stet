@@ -6,9 +6,9 @@ import ./turns
 
 // One even round isn't enough, since a nudge from before it may still be on its way. After two,
 // every later gap is a weighted average of gaps that were even.
-const even_rounds_needed = 2
+pub const even_rounds_needed = 2
 
-pub data Outcome { has_settled: Bool, rounds: Int }
+pub data Outcome { has_settled: Bool, rounds: Int, were_all_even: Bool }
 
 // Runs until the garden has settled, or for `limit` rounds if that's sooner. It calls `on_round`
 // with the number of each round but the last.
@@ -38,7 +38,10 @@ pub fn settle(edit garden: Garden, limit: Int?, on_round: fn(Int, Garden)) -> Ou
     even_rounds = if is_next_round_even(edit garden) { even_rounds + 1 } else { 0 }
     rounds += 1
     has_settled = even_rounds == even_rounds_needed
-    if has_settled or limit == rounds { return Outcome { has_settled, rounds } }
+    if has_settled or limit == rounds {
+      return Outcome { has_settled, rounds, were_all_even: even_rounds == rounds }
+    }
+
     on_round(rounds, garden)
   }
 }

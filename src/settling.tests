@@ -229,13 +229,15 @@ test "it stops at the first two even rounds in a row, and not at two that are ap
 test "a limit only stops it early, and settling on the last round counts" (delays: [Delay; 4]) {
   var garden = Garden.new()
   garden.add(delays)
-  var unlimited = copy garden
+  var unlimited = copy garden, replay = copy garden
   needed = settle(edit unlimited, none, (_, _) => {}).rounds
 
   limit = each(1, needed - 1, needed, needed + 1)
   var reported = List<Int>()
   outcome = settle(edit garden, limit, (round, _) => reported.push(round))
-  expect outcome == Outcome { has_settled: limit >= needed, rounds: min(limit, needed) }
+  rounds = min(limit, needed)
+  were_all_even = not List.filled_by(rounds, _ => is_next_round_even(edit replay)).has(false)
+  expect outcome == Outcome { has_settled: limit >= needed, rounds, were_all_even }
   expect garden.flash_count == 4 * outcome.rounds
   expect reported == List.filled_by(outcome.rounds - 1, i => i + 1)
 }

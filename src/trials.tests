@@ -1,5 +1,5 @@
-fn settled(rounds: Int) -> Outcome { Outcome { has_settled: true, rounds } }
-fn stopped(rounds: Int) -> Outcome { Outcome { has_settled: false, rounds } }
+fn settled(rounds: Int) -> Outcome { Outcome { has_settled: true, rounds, were_all_even: false } }
+fn stopped(rounds: Int) -> Outcome { Outcome { has_settled: false, rounds, were_all_even: false } }
 
 // The seeds are 1, 2, 3 and so on.
 fn summary_of(outcomes: [Outcome]) -> Summary {
