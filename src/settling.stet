@@ -23,6 +23,11 @@ pub fn settle(edit garden: Garden, limit: Int?, on_round: fn(Int, Garden)) -> Ou
     limit == result.rounds
   }
 
+  // A garden that had settled has no uneven round, and even rounds only fall short if there's one.
+  spec had_settled = old garden.flash_count > 0 and is_settled(old garden)
+  claim if had_settled { result.were_all_even and is_settled(garden) }
+  claim if result.were_all_even and not result.has_settled { limit == 1 }
+
   claim if limit is some(most) { result.rounds <= most }
   claim garden.flash_count == old garden.flash_count + result.rounds * garden.size()
   claim garden.ran_on_from(old garden)
@@ -32,6 +37,7 @@ pub fn settle(edit garden: Garden, limit: Int?, on_round: fn(Int, Garden)) -> Ou
     invariant garden.ran_on_from(old garden) and 0 <= even_rounds < 2
     invariant garden.flash_count == old garden.flash_count + rounds * garden.size()
     invariant if limit is some(most) { rounds < most }
+    invariant if had_settled { even_rounds == rounds and is_settled(garden) }
     invariant even_rounds == 0
       or (garden.flash_count > 0 and is_after_even_run(garden, garden.size() - 1))
 
@@ -56,12 +62,15 @@ fn is_next_round_even(edit garden: Garden) -> Bool {
   claim if result { is_after_even_run(garden, size - 1) }
   spec follows_even_round = old garden.flash_count > 0 and is_after_even_run(old garden, size - 1)
   claim if result and follows_even_round { is_settled(garden) }
+  spec had_settled = old garden.flash_count > 0 and is_settled(old garden)
+  claim if had_settled { result and is_settled(garden) }
 
   count = garden.size()
   var is_even = true
   for done in 0..count {
     invariant if is_even { is_after_even_run(garden, done - 1) }
     invariant if is_even and follows_even_round { is_after_even_run(garden, count - 1 + done) }
+    invariant if had_settled { is_even and is_settled(garden) }
 
     spec before = garden
     flash = garden.flash()
@@ -70,10 +79,11 @@ fn is_next_round_even(edit garden: Garden) -> Bool {
       is_even = false
     }
 
-    // An even gap lengthens this round's run, and the one that began in the round before.
+    // An even gap lengthens this round's run, and any that began before it.
     proof if is_even and before.flash_count > 0 {
       evenness.run_grows(before, garden, done - 1)
       if follows_even_round { evenness.run_grows(before, garden, count - 1 + done) }
+      if had_settled { evenness.run_grows(before, garden, count + 1) }
     }
   }
 
