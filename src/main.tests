@@ -502,6 +502,51 @@ test "a lantern can be hurried to the clock's own tick, even if it has just flas
   })
 }
 
+test "lanterns that are hurried back to their last flash keep their order by number"
+    with scenarios {
+  script = "add 6 at 0; flashes 6; hurry 1-3 by 50; hurry 1-3 by 50; list; flashes 12; list"
+  with_tool(() => {
+    expect output_of(script).lines() == [
+      "Added lanterns 1-6, making 6.",
+      "      0.0 |#...........................................................| 500.0%",
+      "0.000000000000  lantern 1 flashes",
+      "0.000000000000  lantern 2 flashes, after a gap of 0.000000000000",
+      "0.000000000000  lantern 3 flashes, after a gap of 0.000000000000",
+      "0.000000000000  lantern 4 flashes, after a gap of 0.000000000000",
+      "0.000000000000  lantern 5 flashes, after a gap of 0.000000000000",
+      "0.000000000000  lantern 6 flashes, after a gap of 0.000000000000",
+      "Hurried 3 lanterns.",
+      "      0.0 |#.............................#.............................| 200.0%",
+      "Hurried 3 lanterns.",
+      "      0.0 |#...........................................................| 500.0%",
+      "0.000000000000  lantern 1 is due",
+      "0.000000000000  lantern 2 is due",
+      "0.000000000000  lantern 3 is due",
+      "1.000000000000  lantern 4 is due",
+      "1.000000000000  lantern 5 is due",
+      "1.000000000000  lantern 6 is due",
+      "0.000000000000  lantern 1 flashes, after a gap of 0.000000000000",
+      "0.000000000000  lantern 2 flashes, after a gap of 0.000000000000",
+      "0.000000000000  lantern 3 flashes, after a gap of 0.000000000000",
+      "1.000000000000  lantern 1 flashes, after a gap of 1.000000000000",
+      "1.000000000000  lantern 2 flashes, after a gap of 0.000000000000",
+      "1.000000000000  lantern 4 flashes, after a gap of 0.000000000000",
+      "1.000000000000  lantern 5 flashes, after a gap of 0.000000000000",
+      "1.000000000000  lantern 6 flashes, after a gap of 0.000000000000",
+      "1.375000000000  lantern 3 flashes, after a gap of 0.375000000000",
+      "1.625000000000  lantern 1 flashes, after a gap of 0.250000000000",
+      "2.000000000000  lantern 2 flashes, after a gap of 0.375000000000",
+      "2.000000000000  lantern 4 flashes, after a gap of 0.000000000000",
+      "2.000000000000  lantern 5 is due",
+      "2.140625000000  lantern 6 is due",
+      "2.328125000000  lantern 3 is due",
+      "2.671875000000  lantern 1 is due",
+      "2.859375000000  lantern 2 is due",
+      "3.000000000000  lantern 4 is due",
+    ]
+  })
+}
+
 type Few = Int where 1 <= it <= 4
 type Percent = Int where 0 <= it <= 99
 type Rounds = Int where 1 <= it <= 120
