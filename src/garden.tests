@@ -229,3 +229,39 @@ test "memory doesn't grow with the flashes" {
 
   expect flash_count == 300_000
 }
+
+// Brings the soonest of these lanterns to the clock's own tick, which may take two hurries.
+fn hurry_to_now(edit garden: Garden, first: Int, last: Int) {
+  for _ in 0..2 {
+    named = garden.queue.timers.filter(timer => first <= timer.lantern <= last)
+    soonest = named.first() else return
+    lead = Lead.of(min(period / 2, Int(soonest.at - garden.now))) else return
+    garden.hurry(first, last, lead)
+  }
+}
+
+// Changes thousands of lanterns at once, mostly in ways that leave them sharing a tick.
+fn disturb_crowd(edit garden: Garden, edit rng: random.Rng) {
+  first = rng.below(garden.next_lantern)
+  count = rng.below(garden.size() / 2)
+  match rng.below(8) {
+    0 => garden.add(random_delays(edit rng, min(count, garden.room())))
+    1 => garden.add(List.filled(min(count, garden.room()), Delay(rng.below(2) * (period - 1))))
+    2 => garden.remove(first, first + count)
+    3 => garden.run_round()
+    4 => for _ in 0..count { _ = garden.flash() }
+    else => hurry_to_now(edit garden, first, first + count)
+  }
+}
+
+// If each flash had to pass a good part of the crowd, a round would take many times the limit.
+test "flashes stay quick, whatever has been done to the largest garden" {
+  seed = each(1..=30)
+  tasks.isolated(limits: tasks.Limits { cpu: :total(3s) }, () => {
+    var garden = Garden.new(), rng = random.new(seed)
+    garden.add(List.filled(max_lanterns, Delay(rng.below(period))))
+    garden.run_round()
+    for _ in 0..5 { disturb_crowd(edit garden, edit rng) }
+    for _ in 0..2 { garden.run_round() }
+  })
+}
