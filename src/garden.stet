@@ -54,7 +54,7 @@ pub type Garden {
   }
   claim @flash_count >= 0
   // It never has too many lanterns for its strength.
-  claim @queue.timers.size <= if @strength < 50 { 10_000 } else { 100_000 }
+  claim @queue.size() <= if @strength < 50 { 10_000 } else { 100_000 }
   // Time never runs backwards.
   claim every method { @now >= old @now }
   // A lantern that has been removed never comes back.
@@ -113,7 +113,7 @@ pub fn Garden.new() -> Garden {
   }
 }
 
-pub fn Garden.size(self) -> Int { @queue.timers.size }
+pub fn Garden.size(self) -> Int { @queue.size() }
 
 // How many more lanterns it can hold.
 pub fn Garden.room(self) -> Int { capacity(@strength) - @size() }
@@ -235,7 +235,7 @@ pub fn Garden.flash(edit self) -> Flash {
   gap = Gap(due.at - @now)
   if @watcher is some(watcher) and watcher.lantern != due.lantern {
     shift = timing.nudge(watcher.gap_before, gap, @strength)
-    @queue.reschedule(watcher.lantern, @now + period + shift)
+    @queue.reschedule(Timer { at: @now + period, lantern: watcher.lantern }, @now + period + shift)
   }
 
   @queue.push(Timer { at: due.at + period, lantern: due.lantern })

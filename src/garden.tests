@@ -103,7 +103,7 @@ fn hurry_both(edit garden: Garden, edit model: Model, first: Int, last: Int, wan
 }
 
 fn expect_same_timers(garden: Garden, model: Model) {
-  expect garden.queue.timers.map(timer => (timer.lantern, timer.at)).sorted()
+  expect garden.queue.timers().map(timer => (timer.lantern, timer.at)).sorted()
     == model.lanterns.map(lantern => (lantern.number, lantern.timer))
 }
 
@@ -233,7 +233,7 @@ test "memory doesn't grow with the flashes" {
 // Brings the soonest of these lanterns to the clock's own tick, which may take two hurries.
 fn hurry_to_now(edit garden: Garden, first: Int, last: Int) {
   for _ in 0..2 {
-    named = garden.queue.timers.filter(timer => first <= timer.lantern <= last)
+    named = garden.queue.timers().filter(timer => first <= timer.lantern <= last)
     soonest = named.first() else return
     lead = Lead.of(min(period / 2, Int(soonest.at - garden.now))) else return
     garden.hurry(first, last, lead)
@@ -257,11 +257,14 @@ fn disturb_crowd(edit garden: Garden, edit rng: random.Rng) {
 // If each flash had to pass a good part of the crowd, a round would take many times the limit.
 test "flashes stay quick, whatever has been done to the largest garden" {
   seed = each(1..=30)
-  tasks.isolated(limits: tasks.Limits { cpu: :total(3s) }, () => {
+  now = tasks.isolated(limits: tasks.Limits { cpu: :total(3s) }, () => {
     var garden = Garden.new(), rng = random.new(seed)
     garden.add(List.filled(max_lanterns, Delay(rng.below(period))))
     garden.run_round()
     for _ in 0..5 { disturb_crowd(edit garden, edit rng) }
     for _ in 0..2 { garden.run_round() }
+    garden.now
   })
+
+  expect now >= period
 }

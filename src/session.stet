@@ -113,7 +113,7 @@ fn Session.hurry(edit self, first: Lantern, last: Lantern, lead: Lead) {
   claim @garden.ran_on_from(old @garden) and @garden.now == old @garden.now
   claim @garden.flash_count == old @garden.flash_count and identical(@rng, old @rng)
 
-  timers = @garden.queue.timers.filter(timer => first <= timer.lantern <= last)
+  timers = @garden.queue.timers().filter(timer => first <= timer.lantern <= last)
   soonest = timers.first() else fail none_living(first, last)
   wait = Int(soonest.at - @garden.now)
   if lead > wait {
@@ -212,7 +212,7 @@ fn Session.compare(self, strengths: [Strength], newcomers: Newcomers?, limit: Co
 
 fn Session.list(self) {
   if @garden.size() == 0 { Console.print("The garden is empty.") }
-  for timer in @garden.queue.timers { Console.print(display.timer_line(timer)) }
+  for timer in @garden.queue.timers() { Console.print(display.timer_line(timer)) }
 }
 
 fn Session.flashes(edit self, count: Count) {

@@ -12,7 +12,7 @@ with Console = Silence {}, Stdout = system.FakeStdout.new()
 
 // The ticks until each lantern's next flash, in order of number.
 fn Session.delays(self) -> List<Int> {
-  timers = @garden.queue.timers.map(timer => timer).sorted_by(timer => timer.lantern)
+  timers = @garden.queue.timers().sorted_by(timer => timer.lantern)
   timers.map(timer => Int(timer.at - @garden.now))
 }
 

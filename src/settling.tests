@@ -28,7 +28,7 @@ fn settle_and_check(edit garden: Garden) {
 
 // A hurry that's too long stops at the clock's own tick.
 fn hurry_at_most(edit garden: Garden, first: Int, last: Int, wanted: Int) {
-  named = garden.queue.timers.filter(timer => first <= timer.lantern <= last)
+  named = garden.queue.timers().filter(timer => first <= timer.lantern <= last)
   soonest = named.first() else return
   if Lead.of(min(wanted, Int(soonest.at - garden.now))) is some(lead) {
     garden.hurry(first, last, lead)
@@ -110,7 +110,7 @@ test "a settled garden settles again after a hurry, at every strength" {
   // Each is hurried a little, onto its neighbor's tick, and past all the others.
   for place in 0..garden.size() {
     for lead in [period / 20, period / garden.size(), period - 1] {
-      lantern = garden.queue.timers[place].lantern
+      lantern = garden.queue.timers()[place].lantern
       hurry_at_most(edit garden, lantern, lantern, min(lead, period - 1))
       settle_and_check(edit garden)
     }
@@ -126,7 +126,7 @@ test "a garden settles after every lantern is hurried to the clock's own tick" {
     for _ in 0..2 { hurry_at_most(edit garden, lantern, lantern, period / 2) }
   }
 
-  expect garden.queue.timers.all(timer => timer.at == garden.now)
+  expect garden.queue.timers().all(timer => timer.at == garden.now)
   settle_and_check(edit garden)
 }
 

@@ -14,10 +14,10 @@ pub const tolerance = one_percent
 // The gap from each pending timer to the next, in order. The last one wraps around to the first
 // timer's following period, so they add up to a period.
 pub fn gaps(garden: Garden) -> List<Gap> {
-  timers = garden.queue.timers
-  List.filled_by(timers.size, i => {
-    following = if i + 1 < timers.size { timers[i + 1].at } else { timers[0].at + period }
-    Gap(following - timers[i].at)
+  queue = garden.queue
+  List.filled_by(queue.size(), i => {
+    following = if i + 1 < queue.size() { queue.get(i + 1).at } else { queue.get(0).at + period }
+    Gap(following - queue.get(i).at)
   })
 }
 

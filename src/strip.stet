@@ -21,12 +21,12 @@ fn column_of(time: Time) -> Int { Int(columns_to(time) % width) }
 // A lantern is a *, followed by its number if that fits. Several in one column are a #.
 fn draw_marks(garden: Garden) -> Text {
   var cells = List.filled(width, u8('.'))
-  for timer in garden.queue.timers {
+  for timer in garden.queue.timers() {
     edit cell = cells[column_of(timer.at)]
     cell = if cell == '.' { '*' } else { '#' }
   }
 
-  for timer in garden.queue.timers {
+  for timer in garden.queue.timers() {
     column = column_of(timer.at)
     label = "{timer.lantern}"
     end = column + 1 + label.size
@@ -66,7 +66,7 @@ fn bar_for(error: Int) -> Bar {
 fn draw_bars(garden: Garden) -> Text {
   var bars = [Bar.even; width], has_wide_middle = [false; width]
   for i, gap in spacing.gaps(garden) {
-    start = garden.queue.timers[i].at
+    start = garden.queue.get(i).at
     bar = bar_for(spacing.error(gap, garden.size()))
     for step in 0..=Int(columns_to(start + gap) - columns_to(start)) {
       edit shown = bars[(column_of(start) + step) % width]

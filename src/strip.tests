@@ -109,7 +109,7 @@ fn Crowd.garden(self) -> Garden {
 
 // The times at which each gap starts and ends.
 fn spans(garden: Garden) -> List<(Int, Int)> {
-  var times = garden.queue.timers.map(timer => Int(timer.at))
+  var times = garden.queue.timers().map(timer => Int(timer.at))
   times.push(times[0] + period)
   List.filled_by(garden.size(), i => (times[i], times[i + 1]))
 }

@@ -1,10 +1,10 @@
 // A priority queue of lanterns' timers, which gives out the earliest first.
 //
-// It's a ring buffer that's kept in order. A lantern that flashes sets its timer a whole period
-// ahead, so that timer nearly always belongs at the back, and the only timer that's ever nudged is
-// the one that was set last. Searching from the back therefore takes constant time for each flash,
-// where a binary heap would sift every timer to its bottom. With a hundred timers, this measured
-// seven times as fast as the heap.
+// The timers are kept in order, in two ring buffers that are split just after the one that was set
+// last. Setting a timer costs as many steps as the split has to move. A lantern that flashes sets
+// its timer a whole period ahead, which is nearly always next to the one that was set last, and
+// that's also the only timer that's ever nudged. So a flash takes constant time, even if its timer
+// belongs in the middle of a crowd, where a binary heap would sift every timer to its bottom.
 import ./timing { Time }
 
 // A lantern's number.
@@ -20,26 +20,60 @@ fn Timer.is_before(self, other: Timer) -> Bool {
 // The order that the claims ask for. It's kept apart from the code's own comparison.
 pub spec fn is_earlier(a: Timer, b: Timer) -> Bool { (a.at, a.lantern) < (b.at, b.lantern) }
 
-pub type TimerQueue { pub readonly timers: Deque<Timer> }
+pub type TimerQueue { front: Deque<Timer>, back: Deque<Timer> }
   // No lantern has two timers.
-  claim every j in 0..@timers.size {
+  claim every j in 0..@items().size {
     every i in 0..j { @items()[i].lantern != @items()[j].lantern }
   }
-  claim every j in 0..@timers.size {
+  claim every j in 0..@items().size {
     every i in 0..j { is_earlier(@items()[i], @items()[j]) }
   }
 
-pub spec fn TimerQueue.items(self) -> [Timer] { @timers.items() }
-pub spec fn TimerQueue.has(self, timer: Timer) -> Bool { @timers.items().has(timer) }
+pub spec fn TimerQueue.items(self) -> [Timer] { @front.items() + @back.items() }
+pub spec fn TimerQueue.has(self, timer: Timer) -> Bool { @items().has(timer) }
 
 pub spec fn TimerQueue.has_lantern(self, lantern: Lantern) -> Bool {
-  any timer in @timers.items() { timer.lantern == lantern }
+  any timer in @items() { timer.lantern == lantern }
 }
 
 pub fn TimerQueue.new() -> TimerQueue {
-  claim result.timers.size == 0
+  claim result.timers().size == 0
 
-  TimerQueue { timers: Deque() }
+  TimerQueue { front: Deque(), back: Deque() }
+}
+
+pub fn TimerQueue.size(self) -> Int { @front.size + @back.size }
+
+// The timer at this place, counting from the earliest.
+pub fn TimerQueue.get(self, place: Int) -> Timer {
+  require 0 <= place < @size()
+  claim result == @items()[place]
+
+  if place < @front.size { @front[place] } else { @back[place - @front.size] }
+}
+
+// A copy of all the timers, in order.
+pub fn TimerQueue.timers(self) -> List<Timer> {
+  claim result == @items()
+
+  List.filled_by(@size(), place => @get(place))
+}
+
+// Moves the split, so that the back has just the timers that come after this one.
+fn TimerQueue.split_after(edit self, timer: Timer) {
+  claim @items() == old @items()
+  claim every each in @front.items() { not is_earlier(timer, each) }
+  claim every each in @back.items() { is_earlier(timer, each) }
+
+  while @front.last() is some(last) and timer.is_before(last) {
+    @back.push_front(last)
+    @front.pop_back()
+  }
+
+  while @back.first() is some(first) and not timer.is_before(first) {
+    @front.push_back(first)
+    @back.pop_front()
+  }
 }
 
 pub fn TimerQueue.push(edit self, timer: Timer) {
@@ -49,16 +83,14 @@ pub fn TimerQueue.push(edit self, timer: Timer) {
   }
 
   claim every each: Timer { @has(each) == ((old self).has(each) or each == timer) }
-  claim @timers.size == old @timers.size + 1
+  claim @size() == (old self).size() + 1
 
-  var place = @timers.size
-  while place > 0 and timer.is_before(@timers[place - 1]) {
-    invariant every i in place..@timers.size { is_earlier(timer, @items()[i]) }
-
-    place -= 1
+  // Nearly every flash sets the latest timer of all, and finds the split at the end already.
+  if not (@back.is_empty() and @front.last() is some(last) and last.is_before(timer)) {
+    @split_after(timer)
   }
 
-  if place == @timers.size { @timers.push_back(timer) } else { @timers.insert(place, timer) }
+  @front.push_back(timer)
 }
 
 // Timers at arbitrary times are far from the back, so pushing many one at a time would be slow.
@@ -67,15 +99,15 @@ pub fn TimerQueue.push_all(edit self, timers: [Timer]) {
   proved require timers.all_distinct(timer => timer.lantern)
   claim every each: Timer { @has(each) == ((old self).has(each) or timers.has(each)) }
 
-  var all = replace(edit @timers, Deque()).into_list()
+  var all = @timers()
   all.extend(timers)
   all.sort_with((a, b) => a.is_before(b))
-  @timers = Deque.of(all)
+  self = TimerQueue { front: Deque.of(all), back: Deque() }
 }
 
 // Removes and returns the timer that's due first.
 pub fn TimerQueue.pop(edit self) -> Timer? {
-  claim (result is none) == (old @timers.size == 0)
+  claim (result is none) == ((old self).size() == 0)
   claim if result is some(first) {
     (old self).has(first)
       and every each in @items() { is_earlier(first, each) and each.lantern != first.lantern }
@@ -84,34 +116,36 @@ pub fn TimerQueue.pop(edit self) -> Timer? {
   claim every each: Timer { @has(each) == ((old self).has(each) and result != each) }
   claim if result is some(first) { old @items() == [first] + @items() }
 
-  @timers.pop_front()
+  @front.pop_front() else @back.pop_front()
 }
 
-// Moves a lantern's timer to another time.
-pub fn TimerQueue.reschedule(edit self, lantern: Lantern, at: Time) {
-  proved require @has_lantern(lantern)
-  claim @timers.size == old @timers.size
+// Moves a timer to another time.
+pub fn TimerQueue.reschedule(edit self, timer: Timer, at: Time) {
+  proved require @has(timer)
+  claim @size() == (old self).size()
   claim every each: Lantern { @has_lantern(each) == (old self).has_lantern(each) }
   claim every each: Timer {
-    @has(each) == if each.lantern == lantern { each.at == at } else { (old self).has(each) }
+    @has(each) == if each.lantern == timer.lantern { each.at == at } else { (old self).has(each) }
   }
 
-  var place = @timers.size - 1
-  while @timers[place].lantern != lantern { place -= 1 }
-  moved = Timer { at, lantern }
+  moved = Timer { ..timer, at }
+  last = @front.size - 1
 
-  // A nudge seldom changes a lantern's turn, so the timer can usually stay at the back.
-  if place == @timers.size - 1 and place > 0 and @timers[place - 1].is_before(moved) {
-    @timers[place] = moved
+  // A nudge seldom changes a lantern's turn, so its timer can usually stay the last.
+  if @back.is_empty()
+      and @front[last].lantern == timer.lantern
+      and (last == 0 or @front[last - 1].is_before(moved)) {
+    @front[last] = moved
   } else {
-    @timers.remove(place)
+    @split_after(timer)
+    @front.pop_back()
     @push(moved)
   }
 }
 
 // Makes the timers of the lanterns from first to last earlier. Like `push_all`, it sorts just once.
 pub fn TimerQueue.bring_forward(edit self, first: Lantern, last: Lantern, ticks: Int) {
-  claim @timers.size == old @timers.size
+  claim @size() == (old self).size()
   claim every each: Lantern { @has_lantern(each) == (old self).has_lantern(each) }
   claim every timer in (old self).items() {
     spec shift = if first <= timer.lantern <= last { ticks } else { 0 }
@@ -120,12 +154,12 @@ pub fn TimerQueue.bring_forward(edit self, first: Lantern, last: Lantern, ticks:
     }
   }
 
-  var all = replace(edit @timers, Deque()).into_list().map(timer => {
+  var all = @timers().map(timer => {
     if first <= timer.lantern <= last { Timer { ..timer, at: timer.at - ticks } } else { timer }
   })
 
   all.sort_with((a, b) => a.is_before(b))
-  @timers = Deque.of(all)
+  self = TimerQueue { front: Deque.of(all), back: Deque() }
 }
 
 // Drops the timers of the lanterns from first to last.
@@ -134,5 +168,6 @@ pub fn TimerQueue.cancel(edit self, first: Lantern, last: Lantern) {
     @has(each) == ((old self).has(each) and not (first <= each.lantern <= last))
   }
 
-  @timers.retain(timer => timer.lantern < first or timer.lantern > last)
+  @front.retain(timer => timer.lantern < first or timer.lantern > last)
+  @back.retain(timer => timer.lantern < first or timer.lantern > last)
 }

@@ -30,8 +30,8 @@ test "it agrees with a list that's sorted after every step" (steps: List<Step>) 
       }
       :reschedule(which, at) => if not model.is_empty() {
         edit timer = model[Int(which) % model.size]
+        queue.reschedule(timer, at)
         timer.at = at
-        queue.reschedule(timer.lantern, at)
       }
       :bring_forward(first, last, ticks) => {
         queue.bring_forward(first, last, ticks)
@@ -46,7 +46,7 @@ test "it agrees with a list that's sorted after every step" (steps: List<Step>) 
     }
 
     model.sort_by(timer => (timer.at, timer.lantern))
-    expect queue.timers.map(timer => timer) == model
+    expect queue.timers() == model
   }
 }
 
