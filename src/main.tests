@@ -113,6 +113,76 @@ test "a notch stays unless it holds a wide gap's middle, which wraps around" wit
   })
 }
 
+test "lanterns that are added one by one find their places, and each draws a strip" with scenarios {
+  script = """
+    add 20 at 50
+    add at 0
+    add at 99.9999999999
+    add at 50
+    add at 25
+    add at 12.5
+    add at 75
+    add at 50.0000000001
+    remove 1-6
+    add at 37.5
+    flashes 3
+    add at 0
+    list
+    """
+  with_tool(() => {
+    expect output_of(script).lines() == [
+      "Added lanterns 1-20, making 20.",
+      "      0.0 |..............................#.............................|1900.0%",
+      "Added lantern 21, making 21.",
+      "      0.0 |██████████████████████████████▁█████████████████████████████| 950.0%",
+      "Added lantern 22, making 22.",
+      "      0.0 |▁█████████████████████████████▁████████████████████████████▁|1000.0%",
+      "Added lantern 23, making 23.",
+      "      0.0 |▁█████████████████████████████▁████████████████████████████▁|1050.0%",
+      "Added lantern 24, making 24.",
+      "      0.0 |▁█████████████████████████████▁████████████████████████████▁|1100.0%",
+      "Added lantern 25, making 25.",
+      "      0.0 |▁█████████████████████████████▁████████████████████████████▁|1150.0%",
+      "Added lantern 26, making 26.",
+      "      0.0 |▁█████████████████████████████▁████████████████████████████▁| 550.0%",
+      "Added lantern 27, making 27.",
+      "      0.0 |▁█████████████████████████████▁████████████████████████████▁| 575.0%",
+      "Removed 6 lanterns, leaving 21.",
+      "      0.0 |▁▇▇▇▇▇▇▇▇▇▇▇▇▇▇███████████████▁████████████████████████████▁| 425.0%",
+      "Added lantern 28, making 22.",
+      "      0.0 |▁▇▇▇▇▇▇▇▇▇▇▇▇▇▇▇▇▇▇▇▇▇▇▇▇▇▇▇▇▇▁████████████████████████████▁| 450.0%",
+      "0.000000000000  lantern 21 flashes",
+      "0.125000000000  lantern 25 flashes, after a gap of 0.125000000000",
+      "0.250000000000  lantern 24 flashes, after a gap of 0.125000000000",
+      "Added lantern 29, making 23.",
+      "      0.2 |▁▇▇▇▇▇▇▇▇▇▇▇▇▇▇▁▇▇▇▇▇▇▇▇▇▇▇▇▇▇▁████████████████████████████▁| 475.0%",
+      "0.250000000000  lantern 29 is due",
+      "0.375000000000  lantern 28 is due",
+      "0.500000000000  lantern 7 is due",
+      "0.500000000000  lantern 8 is due",
+      "0.500000000000  lantern 9 is due",
+      "0.500000000000  lantern 10 is due",
+      "0.500000000000  lantern 11 is due",
+      "0.500000000000  lantern 12 is due",
+      "0.500000000000  lantern 13 is due",
+      "0.500000000000  lantern 14 is due",
+      "0.500000000000  lantern 15 is due",
+      "0.500000000000  lantern 16 is due",
+      "0.500000000000  lantern 17 is due",
+      "0.500000000000  lantern 18 is due",
+      "0.500000000000  lantern 19 is due",
+      "0.500000000000  lantern 20 is due",
+      "0.500000000000  lantern 23 is due",
+      "0.500000000001  lantern 27 is due",
+      "0.750000000000  lantern 26 is due",
+      "0.999999999999  lantern 22 is due",
+      "1.000000000000  lantern 21 is due",
+      "1.125000000000  lantern 25 is due",
+      "1.250000000000  lantern 24 is due",
+    ]
+  })
+}
+
 test "settle draws rounds 1, 2, 4 and so on, and the last" with scenarios {
   with_tool(() => {
     expect output_of("add 2 at 25; settle").lines()[3..] == [
