@@ -93,16 +93,40 @@ pub fn TimerQueue.push(edit self, timer: Timer) {
   @front.push_back(timer)
 }
 
-// Timers at arbitrary times are far from the back, so pushing many one at a time would be slow.
+// Like `push`, but it leaves the split alone. That's quicker for one timer at an arbitrary time.
+fn TimerQueue.insert(edit self, timer: Timer) {
+  proved require not @has_lantern(timer.lantern)
+  claim every each: Timer { @has(each) == ((old self).has(each) or each == timer) }
+  claim @size() == (old self).size() + 1
+
+  var place = 0, end = @size()
+  while place < end {
+    middle = (place + end) / 2
+    if @get(middle).is_before(timer) { place = middle + 1 } else { end = middle }
+  }
+
+  if place <= @front.size {
+    @front.insert(place, timer)
+  } else {
+    @back.insert(place - @front.size, timer)
+  }
+}
+
+// It pushes them in order, so that the split sweeps through the queue just once for them all.
 pub fn TimerQueue.push_all(edit self, timers: [Timer]) {
   proved require every timer in timers { not @has_lantern(timer.lantern) }
   proved require timers.all_distinct(timer => timer.lantern)
   claim every each: Timer { @has(each) == ((old self).has(each) or timers.has(each)) }
 
-  var all = @timers()
-  all.extend(timers)
-  all.sort_with((a, b) => a.is_before(b))
-  self = TimerQueue { front: Deque.of(all), back: Deque() }
+  if timers is [only] {
+    @insert(only)
+    return
+  }
+
+  var in_order = copy timers
+  in_order.sort_with((a, b) => a.is_before(b))
+  @front.reserve(in_order.size)
+  for timer in in_order { @push(timer) }
 }
 
 // Removes and returns the timer that's due first.
