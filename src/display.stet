@@ -27,13 +27,14 @@ pub fn heading() -> Text {
 pub fn row(garden: Garden) -> Text {
   tenths = garden.now / (period / 10)
   time = "{tenths / 10}.{tenths % 10}".pad_start(time_width)
-  off_by = if spacing.worst_error(garden) is some(error) {
+  gaps = spacing.gaps(garden)
+  off_by = if spacing.worst_error(gaps) is some(error) {
     as_percent(error).pad_start(7)
   } else {
     ""
   }
 
-  "{time} |{strip.draw(garden)}|{off_by}"
+  "{time} |{strip.draw(garden, gaps)}|{off_by}"
 }
 
 // It rounds up, so that a gap never looks more even than it is.

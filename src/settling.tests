@@ -22,7 +22,7 @@ fn settle_and_check(edit garden: Garden) {
   strength = garden.strength
   limit = 300 / min(strength, 100 - strength) + 75 * garden.size() * garden.size() / strength
   expect settle(edit garden, none, (rounds, _) => { expect rounds <= limit }).has_settled
-  expect (spacing.worst_error(garden) else panic("it has lanterns")) <= period / 100
+  expect (spacing.worst_error(spacing.gaps(garden)) else panic("it has lanterns")) <= period / 100
   expect_settled(garden)
 }
 
@@ -85,7 +85,7 @@ test "a garden that has settled stays so, with a new strength at each flash" (
   for strength in later {
     garden.set_strength(strength)
     _ = garden.flash()
-    expect spacing.worst_error(garden) is some(error) and error <= period / 100
+    expect spacing.worst_error(spacing.gaps(garden)) is some(error) and error <= period / 100
   }
 
   expect_settled(garden)
@@ -135,9 +135,9 @@ test "timers that look even aren't settled while a nudge is on its way" {
   garden.add([0])
   for _ in 0..2 { _ = garden.flash() }
   garden.add([period / 2])
-  expect spacing.worst_error(garden) == 0
+  expect spacing.worst_error(spacing.gaps(garden)) == 0
   _ = garden.flash()
-  expect spacing.worst_error(garden) == 375 * period / 1000
+  expect spacing.worst_error(spacing.gaps(garden)) == 375 * period / 1000
   settle_and_check(edit garden)
 }
 

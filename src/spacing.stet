@@ -1,6 +1,6 @@
 // Measures how evenly a garden's flashes are spaced.
 import ./garden { Garden }
-import ./timing { Gap, period }
+import ./timing { Gap, Time, period }
 
 // How far a gap is from an even share of the period. It's scaled so that `period` means 100% too
 // wide, which keeps it exact. A gap that's too narrow has a negative error.
@@ -14,14 +14,28 @@ pub const tolerance = one_percent
 // The gap from each pending timer to the next, in order. The last one wraps around to the first
 // timer's following period, so they add up to a period.
 pub fn gaps(garden: Garden) -> List<Gap> {
-  queue = garden.queue
-  List.filled_by(queue.size(), i => {
-    following = if i + 1 < queue.size() { queue.get(i + 1).at } else { queue.get(0).at + period }
-    Gap(following - queue.get(i).at)
+  count = garden.size()
+  if count == 0 { return [] }
+  first = garden.queue.get(0).at
+  var measured = List.filled(count, Gap(0)), start = first
+  garden.queue.for_each((place, timer) => {
+    if place > 0 { measured[place - 1] = between(start, timer.at) }
+    start = timer.at
   })
+
+  measured[count - 1] = between(start, first + period)
+  measured
 }
 
-// The size of the largest error in the gaps. It's none if the garden is empty.
-pub fn worst_error(garden: Garden) -> Int? {
-  gaps(garden).map(gap => error(gap, garden.size()).abs()).max()
+// A gap fits in 64 bits, so the times' low halves are enough. That measures a crowd twice as fast.
+fn between(start: Time, end: Time) -> Gap {
+  proved require start <= end <= start + period
+  claim result == end - start
+
+  Gap(Int.wrap(end) -% Int.wrap(start))
+}
+
+// The size of the largest error in a garden's gaps. It's none if the garden is empty.
+pub fn worst_error(gaps: [Gap]) -> Int? {
+  max(error(try gaps.min(), gaps.size).abs(), error(try gaps.max(), gaps.size).abs())
 }

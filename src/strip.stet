@@ -4,13 +4,14 @@
 // crowd the marks would run together, so the gaps are drawn as bars, which are flat when it's even.
 import ./garden { Garden }
 import ./spacing { one_percent, tolerance }
-import ./timing { Time, period }
+import ./timing { Gap, Time, period }
 
 pub const width = 60
 const max_marks = 20
 
-pub fn draw(garden: Garden) -> Text {
-  if garden.size() <= max_marks { draw_marks(garden) } else { draw_bars(garden) }
+// The gaps are those from `spacing.gaps`. Measuring a crowd is slow, so the caller does it once.
+pub fn draw(garden: Garden, gaps: [Gap]) -> Text {
+  if garden.size() <= max_marks { draw_marks(garden) } else { draw_bars(garden, gaps) }
 }
 
 // Counts columns from time 0, without wrapping around.
@@ -20,13 +21,14 @@ fn column_of(time: Time) -> Int { Int(columns_to(time) % width) }
 
 // A lantern is a *, followed by its number if that fits. Several in one column are a #.
 fn draw_marks(garden: Garden) -> Text {
+  timers = garden.queue.timers()
   var cells = List.filled(width, u8('.'))
-  for timer in garden.queue.timers() {
+  for timer in timers {
     edit cell = cells[column_of(timer.at)]
     cell = if cell == '.' { '*' } else { '#' }
   }
 
-  for timer in garden.queue.timers() {
+  for timer in timers {
     column = column_of(timer.at)
     label = "{timer.lantern}"
     end = column + 1 + label.size
@@ -61,12 +63,38 @@ fn bar_for(error: Int) -> Bar {
   if error <= 200 * one_percent { :very_wide } else { :huge }
 }
 
+// Of gaps that follow one another from `start`, returns those that end in its column.
+fn inside_column(start: Time, gaps: [Gap]) -> [Gap] {
+  var ticks_left = (period - 1 - Int(start * width % period)) / width
+  for place, gap in gaps {
+    if gap > ticks_left { return gaps[..place] }
+    ticks_left -= gap
+  }
+
+  gaps
+}
+
+// Calls `paint` with the start and length of each gap that could show. Of those that lie inside
+// one column, only the narrowest and the widest can, and it doesn't matter where in it they start.
+fn for_each_visible_gap(garden: Garden, gaps: [Gap], paint: fn(Time, Gap)) {
+  var place = 0
+  while place < gaps.size {
+    start = garden.queue.get(place).at
+    inside = inside_column(start, gaps[place..])
+    if inside.min() is some(narrowest) { paint(start, narrowest) }
+    if inside.max() is some(widest) { paint(start, widest) }
+
+    leaving = place + inside.size
+    if leaving < gaps.size { paint(garden.queue.get(leaving).at, gaps[leaving]) }
+    place = leaving + 1
+  }
+}
+
 // A column is only drawn as even if every gap that touches it is. Where a tiny gap would hide the
 // middle of one that's more than 50% too wide, the column is drawn as ▒.
-fn draw_bars(garden: Garden) -> Text {
+fn draw_bars(garden: Garden, gaps: [Gap]) -> Text {
   var bars = [Bar.even; width], has_wide_middle = [false; width]
-  for i, gap in spacing.gaps(garden) {
-    start = garden.queue.get(i).at
+  for_each_visible_gap(garden, gaps, (start, gap) => {
     bar = bar_for(spacing.error(gap, garden.size()))
     for step in 0..=Int(columns_to(start + gap) - columns_to(start)) {
       edit shown = bars[(column_of(start) + step) % width]
@@ -74,7 +102,7 @@ fn draw_bars(garden: Garden) -> Text {
     }
 
     if bar is :very_wide | :huge { has_wide_middle[column_of(start + gap / 2)] = true }
-  }
+  })
 
   symbols = List.filled_by(width, column => {
     if bars[column] is :tiny and has_wide_middle[column] { "▒" } else { bars[column].symbol }

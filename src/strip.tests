@@ -4,7 +4,7 @@ import ./garden { Delay, random_delays }
 fn strip_of(delays: [Delay]) -> Text {
   var garden = Garden.new()
   garden.add(delays)
-  draw(garden)
+  draw(garden, spacing.gaps(garden))
 }
 
 fn evenly(count: Size) -> List<Delay> { List.filled_by(count, i => Delay(i * period / count)) }
@@ -53,6 +53,16 @@ test "a gap that spans the end of the period is drawn at both ends" {
 
 test "a crowd on one tick shows as a notch" {
   expect strip_of(List.filled(50, Delay(period / 2))) == "█".repeat(30) + "▁" + "█".repeat(29)
+}
+
+test "a clump marks just its own column, on either side of an edge" {
+  column = each(1..60)
+  first_tick = (column * period).ceil_div(60)
+  (at, marked) = each((first_tick - 1, column - 1), (first_tick, column))
+
+  // The gap from the lone lantern is half a column long, and ends at the clump.
+  shown = strip_of([Delay(first_tick - period / 120)] + List.filled(99, Delay(at)))
+  expect shown == "█".repeat(marked) + "▁" + "█".repeat(59 - marked)
 }
 
 test bar_for {
@@ -116,7 +126,7 @@ fn spans(garden: Garden) -> List<(Int, Int)> {
 
 test "no gap that's more than 50% off is hidden" (crowd: Crowd) {
   garden = crowd.garden()
-  shown = draw(garden).char_list()
+  shown = draw(garden, spacing.gaps(garden)).char_list()
   for (start, end) in spans(garden) {
     at_middle = shown[(start + end) / 2 % period * 60 / period]
     half_shares = 2 * (end - start) * garden.size()
@@ -154,5 +164,6 @@ fn model_column(all_spans: [(Int, Int)], column: Int) -> Str {
 test "a crowd's strip matches a slow model" (crowd: Crowd) {
   garden = crowd.garden()
   all_spans = spans(garden)
-  expect draw(garden) == List.filled_by(60, column => model_column(all_spans, column)).join("")
+  expect draw(garden, spacing.gaps(garden))
+    == List.filled_by(60, column => model_column(all_spans, column)).join("")
 }

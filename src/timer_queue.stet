@@ -59,6 +59,12 @@ pub fn TimerQueue.timers(self) -> List<Timer> {
   List.filled_by(@size(), place => @get(place))
 }
 
+// Visits each timer in order, with its place. It's quicker than a `get` for each.
+pub inline fn TimerQueue.for_each(self, visit: fn(Int, Timer)) {
+  for place, timer in @front { visit(place, timer) }
+  for place, timer in @back { visit(@front.size + place, timer) }
+}
+
 // Moves the split, so that the back has just the timers that come after this one.
 fn TimerQueue.split_after(edit self, timer: Timer) {
   claim @items() == old @items()

@@ -1,6 +1,12 @@
 #!/bin/sh
-# Fills the largest garden one lantern at a time, in the built program, $PROGRAM.
+# Fills the largest garden one lantern at a time, which has to take under a minute. Run it from the
+# project's top, after `stet build`. The development build of `stet test --scripts` would take two.
 set -eu
+
+PROGRAM="$PWD/tmp/main"
+folder=$(mktemp -d)
+trap 'rm -r "$folder"' EXIT
+cd "$folder"
 
 # The random numbers are our own, so that every awk gives the same starts.
 awk 'function draw() { return state = state * 48271 % 2147483647 }
@@ -15,3 +21,6 @@ awk 'function draw() { return state = state * 48271 % 2147483647 }
 timeout 60 "$PROGRAM" < script > out
 grep -qxF 'Added lantern 100000, making 100000.' out
 [ "$(grep -c '|' out)" = 100000 ]
+
+# The sum is of the output from a version that sorted the whole queue and drew every gap.
+[ "$(cksum < out)" = '287426543 23475390' ]
