@@ -103,7 +103,7 @@ pub fn stays_settled(take garden: Garden, strengths: [Strength]) -> ProofOnly<Bo
 // The figure that's shown as "off by" is then at most 1%.
 pub proof fn looks_even(garden: Garden) {
   require garden.size() > 0, is_settled(garden)
-  claim if spacing.worst_error(spacing.gaps(garden)) returns worst {
+  claim if spacing.gaps(garden) returns measured and spacing.worst_error(measured) returns worst {
     worst is some(error) and 100 * error <= period
   }
 

@@ -14,11 +14,21 @@ pub const tolerance = one_percent
 // The gap from each pending timer to the next, in order. The last one wraps around to the first
 // timer's following period, so they add up to a period.
 pub fn gaps(garden: Garden) -> List<Gap> {
+  spec timers = garden.queue.items()
+  claim result.size == timers.size
+  claim every i in 0..timers.size {
+    timers[i].at + result[i]
+      == if i + 1 < timers.size { timers[i + 1].at } else { timers[0].at + period }
+  }
+
   count = garden.size()
   if count == 0 { return [] }
   first = garden.queue.get(0).at
   var measured = List.filled(count, Gap(0)), start = first
   garden.queue.for_each((place, timer) => {
+    invariant measured.size == count and start == timers[max(place - 1, 0)].at
+    invariant every i in 0..place - 1 { measured[i] == timers[i + 1].at - timers[i].at }
+
     if place > 0 { measured[place - 1] = between(start, timer.at) }
     start = timer.at
   })
@@ -37,5 +47,9 @@ fn between(start: Time, end: Time) -> Gap {
 
 // The size of the largest error in a garden's gaps. It's none if the garden is empty.
 pub fn worst_error(gaps: [Gap]) -> Int? {
+  claim if result is some(worst) {
+    every gap in gaps { -worst <= gap * gaps.size - period <= worst }
+  }
+
   max(error(try gaps.min(), gaps.size).abs(), error(try gaps.max(), gaps.size).abs())
 }

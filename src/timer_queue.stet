@@ -107,6 +107,9 @@ fn TimerQueue.insert(edit self, timer: Timer) {
 
   var place = 0, end = @size()
   while place < end {
+    invariant every i in 0..place { is_earlier(@items()[i], timer) }
+    invariant every i in end..@size() { is_earlier(timer, @items()[i]) }
+
     middle = (place + end) / 2
     if @get(middle).is_before(timer) { place = middle + 1 } else { end = middle }
   }
@@ -123,6 +126,7 @@ pub fn TimerQueue.push_all(edit self, timers: [Timer]) {
   proved require every timer in timers { not @has_lantern(timer.lantern) }
   proved require timers.all_distinct(timer => timer.lantern)
   claim every each: Timer { @has(each) == ((old self).has(each) or timers.has(each)) }
+  claim @size() == (old self).size() + timers.size
 
   if timers is [only] {
     @insert(only)
