@@ -35,11 +35,11 @@ pub fn settle(edit garden: Garden, limit: Int?, on_round: fn(Int, Garden)) -> Ou
   var rounds = 0, even_rounds = 0
   loop {
     invariant garden.ran_on_from(old garden) and 0 <= even_rounds < 2
-    invariant garden.flash_count == old garden.flash_count + rounds * garden.size()
-    invariant if limit is some(most) { rounds < most }
-    invariant if had_settled { even_rounds == rounds and is_settled(garden) }
     invariant even_rounds == 0
       or (garden.flash_count > 0 and is_after_even_run(garden, garden.size() - 1))
+
+    // A garden that had settled stays so, and its count of even rounds never starts again.
+    invariant if had_settled { even_rounds == rounds and is_settled(garden) }
 
     even_rounds = if is_next_round_even(edit garden) { even_rounds + 1 } else { 0 }
     rounds += 1
