@@ -1,10 +1,7 @@
 # Notes
 
 ## Open questions
-- What should `hurry` do to a lantern that's due in less than P% of a period? The ticket would put its
-  flash before the clock, which breaks rule 3. So that's a mistake, which moves none of the lanterns
-  named, and says how far they can go. It could make such a lantern due at once instead, but then it
-  would move by less than P, and hurrying a range would bunch its lanterns together.
+None.
 
 ## Rules that must always hold
 1. Every living lantern has exactly one pending timer.
@@ -56,6 +53,7 @@
 - Removing or hurrying a range skips the numbers that aren't living, and is a mistake if none is.
 - A lantern can be hurried to the very tick that the clock rests on, even if it has just flashed there.
 - A mistake changes nothing, and drops the rest of its line. At a prompt, the session goes on.
+- A script is read as it runs, so one that's rewritten meanwhile may run as a mix of both versions.
 - A blank command is skipped.
 - There's a prompt only if both the input and the output are a terminal.
 - On a terminal, `watch` and `settle` pause for 80 ms after each strip.

@@ -177,7 +177,7 @@ pub fn TimerQueue.reschedule(edit self, timer: Timer, at: Time) {
   }
 }
 
-// Makes the timers of the lanterns from first to last earlier. Like `push_all`, it sorts just once.
+// Makes the timers of the lanterns from first to last earlier. It sorts just once.
 pub fn TimerQueue.bring_forward(edit self, first: Lantern, last: Lantern, ticks: Int) {
   claim @size() == (old self).size()
   claim every each: Lantern { @has_lantern(each) == (old self).has_lantern(each) }
