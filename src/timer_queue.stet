@@ -37,7 +37,7 @@ pub spec fn TimerQueue.has_lantern(self, lantern: Lantern) -> Bool {
 }
 
 pub fn TimerQueue.new() -> TimerQueue {
-  claim result.timers().size == 0
+  claim result.size() == 0
 
   TimerQueue { front: Deque(), back: Deque() }
 }
