@@ -11,6 +11,14 @@ fn output_of(commands: Str, arguments: Str = "") -> Text {
   result.stdout
 }
 
+// What the commands print, once those before them have run.
+fn lines_after(before: Str, commands: Str, arguments: Str = "") -> List<Text> {
+  start = output_of(before, arguments)
+  output = output_of("{before}; {commands}", arguments)
+  expect output.starts_with(start)
+  output[start.size..].lines().map(line => "{line}")
+}
+
 fn without_strips(output: Str) -> List<Text> {
   output.lines().filter(line => not line.contains("|")).map(line => "{line}")
 }
@@ -354,13 +362,10 @@ test "the strength outlasts the lanterns, and has to be in range" with scenarios
   })
 }
 
-// What `compare` prints between these commands. It also checks that they print the same without it.
-fn comparison_between(before: Str, compare: Str, after: Str, arguments: Str = "") -> List<Text> {
-  start = output_of(before, arguments)
-  end = output_of("{before}; {after}", arguments).trim_prefix(start)
-  output = output_of("{before}; {compare}; {after}", arguments)
-  expect output.starts_with(start) and output.ends_with(end)
-  output[start.size..output.size - end.size].lines().map(line => "{line}")
+// Expects the commands in `after` to print the same whether or not `compare` comes before them.
+fn expect_no_trace(before: Str, compare: Str, after: Str, arguments: Str = "") {
+  expect lines_after("{before}; {compare}", after, arguments)
+    == lines_after(before, after, arguments)
 }
 
 test "compare tries each strength on the garden as it stands" with scenarios {
@@ -368,7 +373,8 @@ test "compare tries each strength on the garden as it stands" with scenarios {
   compare = "compare 75 1 40% 99 40; compare 75 40 within 20"
   after = "list; nudge; nudge 40; settle"
   with_tool(() => {
-    expect comparison_between(before, compare, after) == [
+    expect_no_trace(before, compare, after)
+    expect lines_after(before, compare) == [
       "  nudge  trials settled  fewest  median    most    seed",
       "     75       1       1      13      13      13       -",
       "      1       1       1     857     857     857       -",
@@ -386,7 +392,8 @@ test "compare tries each strength on the garden as it stands" with scenarios {
 test "compare tries fresh starts in an empty garden, by its own seeds" with scenarios {
   compare = "compare 10 50 75 95 adding 6 seeds 1-20; compare 75 adding 6 seeds 11"
   with_tool(() => {
-    expect comparison_between("", compare, "add 2; list", "--seed 7") == [
+    expect_no_trace("", compare, "add 2; list", "--seed 7")
+    expect lines_after("", compare, "--seed 7") == [
       "  nudge  trials settled  fewest  median    most    seed",
       "     10      20      20      56      86      97      11",
       "     50      20      20      12      18      20      11",
@@ -399,9 +406,11 @@ test "compare tries fresh starts in an empty garden, by its own seeds" with scen
 }
 
 test "compare tries newcomers in a settled garden, and marks the unsettled" with scenarios {
+  before = "nudge 60; add 4 at 0; settle"
   compare = "compare 10 50 75 90 adding 3 seeds 3-8 within 17"
   with_tool(() => {
-    expect comparison_between("nudge 60; add 4 at 0; settle", compare, "flashes 2") == [
+    expect_no_trace(before, compare, "flashes 2")
+    expect lines_after(before, compare) == [
       "  nudge  trials settled  fewest  median    most    seed",
       "     10       6       0     >17     >17     >17       3",
       "     50       6       1      17     >17     >17       3",
@@ -409,12 +418,6 @@ test "compare tries newcomers in a settled garden, and marks the unsettled" with
       "     90       6       3      14      16     >17       3",
     ]
   })
-}
-
-// What the commands print, once those before them have run.
-fn lines_after(before: Str, commands: Str) -> List<Text> {
-  output = output_of("{before}; {commands}")
-  output.trim_prefix(output_of(before)).lines().map(line => "{line}")
 }
 
 test "hurry makes a lantern's next flash earlier" with scenarios {
@@ -677,8 +680,8 @@ test "trials take the rounds that the real garden does, and leave no trace" (
   adding = "adding {newcomers} seeds {first_seed}-{first_seed + seeds - 1}"
   compare = "compare {strength} within {limit}; compare 60 {strength} {adding} within {limit}"
   with_tool(() => {
-    table = comparison_between(before, compare, "nudge; add 2; flashes; list")
-    rows = table.map(line => line.words().list().join(" "))
+    expect_no_trace(before, compare, "nudge; add 2; flashes; list")
+    rows = lines_after(before, compare).map(line => line.words().list().join(" "))
 
     real = "{before}; nudge {strength}"
     expect rows[1] == row_for(strength, [real_ending("{real}; settle within {limit}", 1)], none)
@@ -708,9 +711,8 @@ test "a garden that was called settled is never called unsettled while it's left
   })
 
   with_tool(() => {
-    settled = output_of("{script_of(history)}; settle")
-    output = output_of("{script_of(history)}; settle; {commands.join("; ")}")
-    expect output.strip_prefix(settled) is some(rest) and not rest.contains("Not settled")
+    lines = lines_after("{script_of(history)}; settle", commands.join("; "))
+    expect not lines.any(line => line.contains("Not settled"))
   })
 }
 
