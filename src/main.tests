@@ -23,9 +23,11 @@ fn without_strips(output: Str) -> List<Text> {
   output.lines().filter(line => not line.contains("|")).map(line => "{line}")
 }
 
-fn expect_mistake(commands: Str, message: Str) {
-  result = run_command("", input: commands)
-  expect result.exit_code == 1 and result.stderr == "lanterns: {message}\n"
+// Runs the script `accepted + refused`, and expects it to stop where `refused` begins. It has to
+// print just what `accepted` does, give this message, and exit with 1.
+fn expect_mistake(accepted: Str, refused: Str, message: Str) {
+  expect run_command("", input: accepted + refused)
+    == CommandResult { exit_code: 1, stdout: output_of(accepted), stderr: "lanterns: {message}\n" }
 }
 
 test "lanterns on the same tick flash by number, and then move apart" with scenarios {
@@ -352,13 +354,11 @@ test "nudge moves no timer, and sets even the nudge that's on its way" with scen
 }
 
 test "the strength outlasts the lanterns, and has to be in range" with scenarios {
+  message = "expected a whole percentage from 1 to 99, in digits, but got '100'"
   with_tool(() => {
     expect output_of("nudge 40; add 2; remove 1-2; nudge").ends_with("The nudge is 40%.\n")
-    expect run_command("", input: "nudge 1\nnudge 100\nnudge\n") == CommandResult {
-      exit_code: 1,
-      stdout: "The nudge is 1%.\n",
-      stderr: "lanterns: line 2: expected a whole percentage from 1 to 99, in digits, but got '100'\n",
-    }
+    expect output_of("nudge 1\n") == "The nudge is 1%.\n"
+    expect_mistake("nudge 1\n", "nudge 100\nnudge\n", "line 2: {message}")
   })
 }
 
@@ -553,13 +553,7 @@ test "a hurry of nobody, by nothing or into the past is a mistake" with scenario
     ("hurry 3 by 80", "hurry 3 by 1", "lantern 3 is due in 0% {past}"),
   )
   before = "add at 10; add at 50; add at 80; {steps}"
-  with_tool(() => {
-    expect run_command("", input: "{before}; {hurry}; list\n") == CommandResult {
-      exit_code: 1,
-      stdout: output_of(before),
-      stderr: "lanterns: line 1: {message}\n",
-    }
-  })
+  with_tool(() => expect_mistake("{before}; ", "{hurry}; list\n", "line 1: {message}"))
 }
 
 test "a lantern can be hurried to the clock's own tick, even if it has just flashed"
@@ -733,17 +727,15 @@ test "a trial has the room that its own strength allows" with scenarios {
 }
 
 test "compare prints nothing if any trial has too many lanterns" with scenarios {
-  (before, compare, limit) = each(
-    ("add 3 at 0", "compare 75 49 adding 9998 seeds 1 within 1", "10,000"),
-    ("add 10001 at 0", "compare 75 49 within 1", "10,000"),
-    ("add 3 at 0", "compare 75 adding 99998 seeds 1 within 1", "100,000"),
-    ("add 3 at 0", "compare 75 49 adding 9223372036854775807 seeds 1", "10,000"),
+  too_weak = "a nudge under 50% can't space more than 10,000 lanterns"
+  too_many = "the clock can't space more than 100,000 lanterns"
+  (before, compare, message) = each(
+    ("add 3 at 0", "compare 75 49 adding 9998 seeds 1 within 1", too_weak),
+    ("add 10001 at 0", "compare 75 49 within 1", too_weak),
+    ("add 3 at 0", "compare 75 adding 99998 seeds 1 within 1", too_many),
+    ("add 3 at 0", "compare 75 49 adding 9223372036854775807 seeds 1", too_weak),
   )
-  with_tool(() => {
-    result = run_command("", input: "{before}\n{compare}\nlist\n")
-    expect result.exit_code == 1 and result.stdout == output_of(before)
-    expect result.stderr.contains("more than {limit} lanterns")
-  })
+  with_tool(() => expect_mistake("{before}\n", "{compare}\nlist\n", "line 2: {message}"))
 }
 
 test "a removed lantern's number isn't used again" with scenarios {
@@ -770,34 +762,32 @@ test "a seed repeats a run, and another seed gives another" with scenarios {
 
 test "a script stops at its first mistake" with scenarios {
   with_tool(() => {
-    expect run_command("", input: "\ndance; help\nhelp\n") == CommandResult {
-      exit_code: 1,
-      stderr: "lanterns: line 2: can't understand 'dance'. Try help\n",
-    }
-
+    expect output_of("\n") == "" and output_of("") == ""
+    expect_mistake("\n", "dance; help\nhelp\n", "line 2: can't understand 'dance'. Try help")
     for needs_lanterns in ["flashes", "watch", "run 1", "settle", "settle within 1", "compare 75"] {
-      expect_mistake(needs_lanterns, "line 1: the garden is empty. Add a lantern first")
+      expect_mistake("", needs_lanterns, "line 1: the garden is empty. Add a lantern first")
     }
 
-    expect_mistake("add 2; remove 1; remove 1", "line 1: no living lantern is numbered 1")
-    expect_mistake("remove 3-5", "line 1: no living lantern is numbered 3-5")
+    expect_mistake("add 2; remove 1; ", "remove 1", "line 1: no living lantern is numbered 1")
+    expect_mistake("", "remove 3-5", "line 1: no living lantern is numbered 3-5")
   })
 }
 
 test "a number that's in range but is refused gets the real reason" with scenarios {
+  third = "33.333333333333336"
+  percentage = "a percentage from 0 to just under 100, with at most 10 decimal places"
+  count = "a whole number from 1 to 2^63 - 1, in digits alone"
   with_tool(() => {
-    third = run_command("", input: "add at 33.333333333333336")
-    expect third.exit_code == 1 and third.stderr.contains("at most 10 decimal places")
-    crowd = run_command("", input: "add 1,000")
-    expect crowd.exit_code == 1 and crowd.stderr.contains("in digits alone")
+    expect_mistake("", "add at {third}", "line 1: expected {percentage}, but got '{third}'")
+    expect_mistake("", "add 1,000", "line 1: expected {count}, but got '1,000'")
   })
 }
 
 test "a full garden refuses more lanterns" with scenarios {
   message = "the clock can't space more than 100,000 lanterns"
   with_tool(() => {
-    expect_mistake("add 99999 at 0\nadd\nadd\n", "line 3: {message}")
-    expect_mistake("add 9223372036854775807", "line 1: {message}")
+    expect_mistake("add 99999 at 0\nadd\n", "add\n", "line 3: {message}")
+    expect_mistake("", "add 9223372036854775807", "line 1: {message}")
   })
 }
 
@@ -805,11 +795,12 @@ test "a strength under 50 allows 10,000 lanterns, whichever comes first" with sc
   message = "a nudge under 50% can't space more than 10,000 lanterns"
   with_tool(() => {
     expect_mistake(
-      "nudge 49; add 10000 at 0\nnudge 50; add at 0\nremove 1; nudge 49\nadd at 0\nnudge\n",
+      "nudge 49; add 10000 at 0\nnudge 50; add at 0\nremove 1; nudge 49\n",
+      "add at 0\nnudge\n",
       "line 4: {message}",
     )
-    expect_mistake("add 10001 at 0\nnudge 50\nnudge 49\n", "line 3: {message}")
-    expect_mistake("nudge 1; add 9223372036854775807", "line 1: {message}")
+    expect_mistake("add 10001 at 0\nnudge 50\n", "nudge 49\n", "line 3: {message}")
+    expect_mistake("nudge 1; ", "add 9223372036854775807", "line 1: {message}")
   })
 }
 
