@@ -44,7 +44,7 @@ fn run_script(edit session: Session) {
   }
 }
 
-fn main() -> u8 {
+pub fn main() -> u8 {
   options = cli.read<Options>("lanterns") catch e { return cli.report(e) }
   is_watched = Terminal.is_terminal(:output)
   is_typed = is_watched and Terminal.is_terminal(:input)

@@ -1,34 +1,7 @@
 // These tests run the real main on a simulated machine.
-import tasks
-import server/scenarios { CommandResult, becomes_true, run_command, start_command }
+import server/scenarios { becomes_true, run_command, start_command }
+import ./end_to_end/helpers { expect_mistake, lines_after, output_of, with_tool, without_strips }
 import ./timing { Strength }
-
-fn with_tool(scene: fn()) { scenarios.run(main, autostart: false, scene) }
-
-fn output_of(commands: Str, arguments: Str = "") -> Text {
-  result = run_command(arguments, input: commands)
-  expect result.exit_code == 0 and result.stderr == ""
-  result.stdout
-}
-
-// What the commands print, once those before them have run.
-fn lines_after(before: Str, commands: Str, arguments: Str = "") -> List<Text> {
-  start = output_of(before, arguments)
-  output = output_of("{before}; {commands}", arguments)
-  expect output.starts_with(start)
-  output[start.size..].lines().map(line => "{line}")
-}
-
-fn without_strips(output: Str) -> List<Text> {
-  output.lines().filter(line => not line.contains("|")).map(line => "{line}")
-}
-
-// Runs the script `accepted + refused`, and expects it to stop where `refused` begins. It has to
-// print just what `accepted` does, give this message, and exit with 1.
-fn expect_mistake(accepted: Str, refused: Str, message: Str) {
-  expect run_command("", input: accepted + refused)
-    == CommandResult { exit_code: 1, stdout: output_of(accepted), stderr: "lanterns: {message}\n" }
-}
 
 test "lanterns on the same tick flash by number, and then move apart" with scenarios {
   with_tool(() => {
@@ -891,45 +864,5 @@ test "a reader that goes away ends the tool with 141" with scenarios {
     process = start_command("", piped_input: "add; flashes 1000".bytes)
     process.close_output()
     expect process.wait_for_exit(1m) == 141
-  })
-}
-
-// Runs the whole program, and fails the test if it ever holds more than the limit. Most of what it
-// needs is the buffer for its input, and the simulated machine's copy of each 64 KB that's read.
-fn main_in_little_memory() -> u8 {
-  limits = tasks.Limits { memory: 256 * 1024 }
-  tasks.isolated(limits, () => main()) catch stop { panic("{stop}") }
-}
-
-fn with_little_memory(scene: fn()) {
-  scenarios.run(main_in_little_memory, autostart: false, scene)
-}
-
-// Keeping a number for each flash would break the limit. So would one for each of a pair's rounds.
-test "memory doesn't grow, whichever command runs the flashes" with scenarios {
-  (commands, summary) = each(
-    ("add 100; run 3000", "Ran 3,000 rounds (300,000 flashes)."),
-    ("add 2; run 40000", "Ran 40,000 rounds (80,000 flashes)."),
-    ("add 100 at 0; settle", "Settled after 3,581 rounds (358,100 flashes)."),
-    ("add 100; watch 300", "Added lanterns 1-100, making 100."),
-    ("add 2; watch 40000", "Added lanterns 1-2, making 2."),
-    ("add 100; flashes 40000", "Added lanterns 1-100, making 100."),
-  )
-  with_little_memory(() => { expect output_of(commands).contains(summary) })
-}
-
-test "memory doesn't grow with the lines read, or the lanterns that come and go" with scenarios {
-  var script = "add\n"
-  for lantern in 1..=40_000 { script.add("add; flashes 1; remove {lantern}\n") }
-  with_little_memory(() => {
-    expect output_of(script).contains("Added lantern 40001, making 2.")
-  })
-}
-
-// Keeping each trial's garden would take 10 MB.
-test "trials don't pile up gardens in memory" with scenarios {
-  with_little_memory(() => {
-    expect output_of("add 100; compare 40 75 adding 100 seeds 1-1000 within 1")
-      .ends_with("     75    1000       0      >1      >1      >1       1\n")
   })
 }
