@@ -195,3 +195,21 @@ test "a hurry of nobody, by nothing or into the past is a mistake" with scenario
   before = "add at 10; add at 50; add at 80; {steps}"
   with_tool(() => expect_mistake("{before}; ", "{hurry}; list\n", "line 1: {message}"))
 }
+
+test "a range is refused if its soonest lantern would be one tick in the past" with scenarios {
+  accepted = "add at 10; add at 50; add at 80; flashes 2\n"
+  message = "line 2: lantern 3 is due in 30% of a period, and can't be hurried into the past"
+  with_tool(() => {
+    expect output_of(accepted).lines() == [
+      "Added lantern 1, making 1.",
+      "      0.0 |......*1....................................................|   0.0%",
+      "Added lantern 2, making 2.",
+      "      0.0 |......*1......................*2............................|  20.0%",
+      "Added lantern 3, making 3.",
+      "      0.0 |......*1......................*2................*3..........|  20.0%",
+      "0.100000000000  lantern 1 flashes",
+      "0.500000000000  lantern 2 flashes, after a gap of 0.400000000000",
+    ]
+    expect_mistake(accepted, "hurry 1-3 by 30.0000000001\nlist\n", message)
+  })
+}

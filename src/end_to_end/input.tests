@@ -24,3 +24,15 @@ test "help has every command, and a bad option exits with 2" with scenarios {
     expect run_command("--seed soon").exit_code == 2
   })
 }
+
+test "blank lines are skipped, and what follows quit isn't even read" with scenarios {
+  script = "; add 2 at 25;; ;list\n\nquit; add\ndance\n"
+  with_tool(() => {
+    expect output_of(script).lines() == [
+      "Added lanterns 1-2, making 2.",
+      "      0.0 |...............#............................................| 100.0%",
+      "0.250000000000  lantern 1 is due",
+      "0.250000000000  lantern 2 is due",
+    ]
+  })
+}

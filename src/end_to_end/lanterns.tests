@@ -115,3 +115,119 @@ test "a full garden refuses more lanterns" with scenarios {
     expect_mistake("", "add 9223372036854775807", "line 1: {message}")
   })
 }
+
+test "a range can start at 0, and end at the largest number" with scenarios {
+  script = "add at 10; add at 30; add at 50; add at 70; add at 90; "
+    + "hurry 0-2 by 5; hurry 4-9223372036854775807 by 2.5; list; "
+    + "remove 0-1; remove 5-9223372036854775807; remove 3-3; list\n"
+  with_tool(() => {
+    expect output_of(script).lines() == [
+      "Added lantern 1, making 1.",
+      "      0.0 |......*1....................................................|   0.0%",
+      "Added lantern 2, making 2.",
+      "      0.0 |......*1..........*2........................................|  60.0%",
+      "Added lantern 3, making 3.",
+      "      0.0 |......*1..........*2..........*3............................|  80.0%",
+      "Added lantern 4, making 4.",
+      "      0.0 |......*1..........*2..........*3..........*4................|  60.0%",
+      "Added lantern 5, making 5.",
+      "      0.0 |......*1..........*2..........*3..........*4..........*5....|   0.0%",
+      "Hurried 2 lanterns.",
+      "      0.0 |...*1..........*2.............*3..........*4..........*5....|  25.0%",
+      "Hurried 2 lanterns.",
+      "      0.0 |...*1..........*2.............*3........*4..........*5......|  25.0%",
+      "0.050000000000  lantern 1 is due",
+      "0.250000000000  lantern 2 is due",
+      "0.500000000000  lantern 3 is due",
+      "0.675000000000  lantern 4 is due",
+      "0.875000000000  lantern 5 is due",
+      "Removed 1 lantern, leaving 4.",
+      "      0.0 |...............*2.............*3........*4..........*5......|  50.0%",
+      "Removed 1 lantern, leaving 3.",
+      "      0.0 |...............*2.............*3........*4..................|  72.5%",
+      "Removed 1 lantern, leaving 2.",
+      "      0.0 |...............*2.......................*4..................|  15.0%",
+      "0.250000000000  lantern 2 is due",
+      "0.675000000000  lantern 4 is due",
+    ]
+  })
+}
+
+test "an emptied garden keeps its clock and its latest flash, but can't be run" with scenarios {
+  accepted = "add 3 at 20; flashes 2; remove 1-9; list; add at 50; flashes 3; remove 4; "
+  message = "line 1: the garden is empty. Add a lantern first"
+  with_tool(() => {
+    expect output_of(accepted).lines() == [
+      "Added lanterns 1-3, making 3.",
+      "      0.0 |............#...............................................| 200.0%",
+      "0.200000000000  lantern 1 flashes",
+      "0.200000000000  lantern 2 flashes, after a gap of 0.000000000000",
+      "Removed 3 lanterns, leaving 0.",
+      "      0.2 |............................................................|",
+      "The garden is empty.",
+      "Added lantern 4, making 1.",
+      "      0.2 |..........................................*4................|   0.0%",
+      "0.700000000000  lantern 4 flashes, after a gap of 0.500000000000",
+      "1.700000000000  lantern 4 flashes, after a gap of 1.000000000000",
+      "2.700000000000  lantern 4 flashes, after a gap of 1.000000000000",
+      "Removed 1 lantern, leaving 0.",
+      "      2.7 |............................................................|",
+    ]
+    expect_mistake(accepted, "run 1\n", message)
+  })
+}
+
+test "the last lantern that fits is added and drawn, and the next is refused" with scenarios {
+  accepted = "add 99999 at 0\nadd at 50\n"
+  message = "line 3: the clock can't space more than 100,000 lanterns"
+  with_tool(() => {
+    expect output_of(accepted).lines() == [
+      "Added lanterns 1-99999, making 99999.",
+      "      0.0 |▁███████████████████████████████████████████████████████████|9999800.0%",
+      "Added lantern 100000, making 100000.",
+      "      0.0 |▁███████████████████████████████████████████████████████████|4999900.0%",
+    ]
+    expect_mistake(accepted, "add at 25\nlist\n", message)
+  })
+}
+
+test "every tick is kept once the clock has passed 64 bits" with scenarios {
+  script = "add at 0; run 10000000; list; add at 25; flashes 4; hurry 1 by 10; list\n"
+  with_tool(() => {
+    expect output_of(script).lines() == [
+      "Added lantern 1, making 1.",
+      "      0.0 |*1..........................................................|   0.0%",
+      "Ran 10,000,000 rounds (10,000,000 flashes).",
+      "9999999.0 |*1..........................................................|   0.0%",
+      "10000000.000000000000  lantern 1 is due",
+      "Added lantern 2, making 2.",
+      "9999999.0 |*1.............*2...........................................|  50.0%",
+      "9999999.250000000000  lantern 2 flashes, after a gap of 0.250000000000",
+      "9999999.718750000000  lantern 1 flashes, after a gap of 0.468750000000",
+      "10000000.332031250000  lantern 2 flashes, after a gap of 0.613281250000",
+      "10000000.772949218750  lantern 1 flashes, after a gap of 0.440917968750",
+      "Hurried 1 lantern.",
+      "10000000.7 |................*2......................*1..................|  18.9%",
+      "10000001.267395019532  lantern 2 is due",
+      "10000001.672949218750  lantern 1 is due",
+    ]
+  })
+}
+
+test "a seed can be negative" with scenarios {
+  script = "add 2; add; list; watch 2\n"
+  with_tool(() => {
+    expect output_of(script, "--seed -3").lines() == [
+      "Added lanterns 1-2, making 2.",
+      "      0.0 |..............................*1...........*2...............|  58.1%",
+      "Added lantern 3, making 3.",
+      "      0.0 |...............*3.............*1...........*2...............|  60.1%",
+      "0.255699070867  lantern 3 is due",
+      "0.512615919425  lantern 1 is due",
+      "0.722251559872  lantern 2 is due",
+      "     time  one period                                                    off by",
+      "      0.7 |...............*3............*1............*2...............|  60.1%",
+      "      1.8 |........*3......................*1................*2........|  17.2%",
+    ]
+  })
+}

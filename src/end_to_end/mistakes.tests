@@ -24,3 +24,16 @@ test "a number that's in range but is refused gets the real reason" with scenari
     expect_mistake("", "add 1,000", "line 1: expected {count}, but got '1,000'")
   })
 }
+
+test "a mistake keeps the start of its line, and its number counts blank lines" with scenarios {
+  accepted = "add 2 at 25\n\nflashes 1; "
+  message = "line 3: can't understand 'dance'. Try help"
+  with_tool(() => {
+    expect output_of(accepted).lines() == [
+      "Added lanterns 1-2, making 2.",
+      "      0.0 |...............#............................................| 100.0%",
+      "0.250000000000  lantern 1 flashes",
+    ]
+    expect_mistake(accepted, "dance; list\nlist\n", message)
+  })
+}
