@@ -1,4 +1,5 @@
 import tasks
+import ./garden_helpers { garden_of, hurry_to_now, tenth }
 
 // The slow model has no queue. Each lantern keeps its own timer and its own memory, every flash is
 // shown to every lantern, and the next flash is found by scanning them all.
@@ -136,7 +137,7 @@ test "flashes and timers match a slow scan of lanterns that each think for thems
 test "a hundred lanterns match the slow scan while others come and go" {
   var garden = Garden.new(), model = Model {}, rng = random.new(1)
   for turn in 0..40 {
-    delays = List.filled_by(if turn == 0 { 100 } else { 3 }, _ => Delay(rng.below(period)))
+    delays = random_delays(edit rng, if turn == 0 { 100 } else { 3 })
     garden.add(delays)
     for delay in delays { model.add(delay) }
     flash_both(edit garden, edit model, 1 + rng.below(300))
@@ -166,11 +167,8 @@ fn next_flashes(edit garden: Garden, count: Size) -> List<(Lantern, Time)> {
   })
 }
 
-const tenth = period / 10
-
 test "a lantern moves three quarters of the way to the midpoint of its neighbors" {
-  var garden = Garden.new()
-  garden.add([0, tenth, 9 * tenth])
+  var garden = garden_of([0, tenth, 9 * tenth])
   _ = next_flashes(edit garden, 3)
 
   // Lantern 1 saw nothing before its own flash. Lantern 2 was 3.5 tenths before the midpoint.
@@ -178,8 +176,7 @@ test "a lantern moves three quarters of the way to the midpoint of its neighbors
 }
 
 test "a nudge that's on its way takes the new strength" {
-  var garden = Garden.new()
-  garden.add([0, tenth, 5 * tenth])
+  var garden = garden_of([0, tenth, 5 * tenth])
   _ = next_flashes(edit garden, 2)
   garden.set_strength(20)
 
@@ -189,14 +186,12 @@ test "a nudge that's on its way takes the new strength" {
 }
 
 test "a lantern that's alone keeps its period" {
-  var garden = Garden.new()
-  garden.add([7])
+  var garden = garden_of([7])
   expect next_flashes(edit garden, 3) == [(1, 7), (1, period + 7), (1, 2 * period + 7)]
 }
 
 test "a lantern that's removed just after its flash isn't brought back by its nudge" {
-  var garden = Garden.new()
-  garden.add([0, tenth, 2 * tenth])
+  var garden = garden_of([0, tenth, 2 * tenth])
   _ = next_flashes(edit garden, 2)
   garden.remove(2, 2)
   expect next_flashes(edit garden, 4).map(flash => flash.0) == [3, 1, 3, 1]
@@ -204,8 +199,7 @@ test "a lantern that's removed just after its flash isn't brought back by its nu
 
 test "a hurry drops the nudge on its way to that lantern, and to no other" {
   (hurried, due) = each((2, 14 * tenth), (1, 14_625 * tenth / 1000))
-  var garden = Garden.new()
-  garden.add([tenth, 5 * tenth, 8 * tenth])
+  var garden = garden_of([tenth, 5 * tenth, 8 * tenth])
   _ = next_flashes(edit garden, 2)
   garden.hurry(hurried, hurried, tenth)
   expect next_flashes(edit garden, 3)[2] == (2, due)
@@ -221,23 +215,12 @@ test "the clock runs on past 64 bits" {
 // Keeping even one byte for each flash would break the limit.
 test "memory doesn't grow with the flashes" {
   flash_count = tasks.isolated(limits: tasks.Limits { memory: 256 * 1024 }, () => {
-    var garden = Garden.new()
-    garden.add(List.filled(100, Delay(0)))
+    var garden = garden_of(List.filled(100, Delay(0)))
     for _ in 0..3000 { garden.run_round() }
     garden.flash_count
   })
 
   expect flash_count == 300_000
-}
-
-// Brings the soonest of these lanterns to the clock's own tick, which may take two hurries.
-fn hurry_to_now(edit garden: Garden, first: Int, last: Int) {
-  for _ in 0..2 {
-    named = garden.queue.timers().filter(timer => first <= timer.lantern <= last)
-    soonest = named.first() else return
-    lead = Lead.of(min(period / 2, Int(soonest.at - garden.now))) else return
-    garden.hurry(first, last, lead)
-  }
 }
 
 // Changes thousands of lanterns at once, mostly in ways that leave them sharing a tick.
@@ -258,8 +241,8 @@ fn disturb_crowd(edit garden: Garden, edit rng: random.Rng) {
 test "flashes stay quick, whatever has been done to the largest garden" {
   seed = each(1..=30)
   now = tasks.isolated(limits: tasks.Limits { cpu: :total(3s) }, () => {
-    var garden = Garden.new(), rng = random.new(seed)
-    garden.add(List.filled(max_lanterns, Delay(rng.below(period))))
+    var rng = random.new(seed)
+    var garden = garden_of(List.filled(max_lanterns, Delay(rng.below(period))))
     garden.run_round()
     for _ in 0..5 { disturb_crowd(edit garden, edit rng) }
     for _ in 0..2 { garden.run_round() }

@@ -1,5 +1,6 @@
 import random
-import ./garden { Delay, Lead, capacity }
+import ./garden { Delay, Lead, capacity, random_delays }
+import ./garden_helpers { evenly, garden_of, hurry_at_most, hurry_to_now }
 import ./timing { Gap, Strength, period }
 
 // Checks the next five rounds by the flashes' times alone: each lantern keeps its turn, and each
@@ -24,15 +25,6 @@ fn settle_and_check(edit garden: Garden) {
   expect settle(edit garden, none, (rounds, _) => { expect rounds <= limit }).has_settled
   expect (spacing.worst_error(spacing.gaps(garden)) else panic("it has lanterns")) <= period / 100
   expect_settled(garden)
-}
-
-// A hurry that's too long stops at the clock's own tick.
-fn hurry_at_most(edit garden: Garden, first: Int, last: Int, wanted: Int) {
-  named = garden.queue.timers().filter(timer => first <= timer.lantern <= last)
-  soonest = named.first() else return
-  if Lead.of(min(wanted, Int(soonest.at - garden.now))) is some(lead) {
-    garden.hurry(first, last, lead)
-  }
 }
 
 type Few = Int where 1 <= it <= 6
@@ -67,9 +59,8 @@ test "it settles after any history, and stays settled" (changes: Changes) {
 }
 
 test "lanterns that all start on one tick settle, at every strength" {
-  var garden = Garden.new()
-  garden.set_strength(Strength(each(1..=99)))
-  garden.add(List.filled(each(1..=12), Delay(each(0, period - 1))))
+  var garden =
+    garden_of(List.filled(each(1..=12), Delay(each(0, period - 1))), Strength(each(1..=99)))
   settle_and_check(edit garden)
 }
 
@@ -78,9 +69,7 @@ test "a garden that has settled stays so, with a new strength at each flash" (
   delays: [Delay; 5],
   later: List<Strength>,
 ) {
-  var garden = Garden.new()
-  garden.set_strength(first)
-  garden.add(delays)
+  var garden = garden_of(delays, first)
   settle_and_check(edit garden)
   for strength in later {
     garden.set_strength(strength)
@@ -92,8 +81,8 @@ test "a garden that has settled stays so, with a new strength at each flash" (
 }
 
 test "a hundred lanterns settle, and again when half leave and others come" {
-  var garden = Garden.new(), rng = random.new(1)
-  garden.add(List.filled_by(100, _ => Delay(rng.below(period))))
+  var rng = random.new(1)
+  var garden = garden_of(random_delays(edit rng, 100))
   settle_and_check(edit garden)
   garden.remove(1, 50)
   settle_and_check(edit garden)
@@ -102,9 +91,7 @@ test "a hundred lanterns settle, and again when half leave and others come" {
 }
 
 test "a settled garden settles again after a hurry, at every strength" {
-  var garden = Garden.new()
-  garden.set_strength(Strength(each(1..=99)))
-  garden.add(evenly(each(1, 2, 3, 6)))
+  var garden = garden_of(evenly(each(1, 2, 3, 6)), Strength(each(1..=99)))
   settle_and_check(edit garden)
 
   // Each is hurried a little, onto its neighbor's tick, and past all the others.
@@ -118,21 +105,16 @@ test "a settled garden settles again after a hurry, at every strength" {
 }
 
 test "a garden settles after every lantern is hurried to the clock's own tick" {
-  var garden = Garden.new()
-  garden.set_strength(Strength(each(1, 50, 75, 99)))
-  garden.add(evenly(each(1..=12)))
+  var garden = garden_of(evenly(each(1..=12)), Strength(each(1, 50, 75, 99)))
   settle_and_check(edit garden)
-  for lantern in 1..=garden.size() {
-    for _ in 0..2 { hurry_at_most(edit garden, lantern, lantern, period / 2) }
-  }
+  for lantern in 1..=garden.size() { hurry_to_now(edit garden, lantern, lantern) }
 
   expect garden.queue.timers().all(timer => timer.at == garden.now)
   settle_and_check(edit garden)
 }
 
 test "timers that look even aren't settled while a nudge is on its way" {
-  var garden = Garden.new()
-  garden.add([0])
+  var garden = garden_of([0])
   for _ in 0..2 { _ = garden.flash() }
   garden.add([period / 2])
   expect spacing.worst_error(spacing.gaps(garden)) == 0
@@ -167,9 +149,7 @@ fn ramp(count: Size, step: Int) -> List<Delay> {
 
 test "the most uneven garden that rounding can stall has settled" {
   strength = Strength(each(1, 49, 50, 99))
-  var garden = Garden.new()
-  garden.set_strength(strength)
-  garden.add(ramp(Size(capacity(strength)), lost_difference(strength)))
+  var garden = garden_of(ramp(Size(capacity(strength)), lost_difference(strength)), strength)
   gaps = spacing.gaps(garden)
   expect settle(edit garden, 2, (_, _) => {}).has_settled
   expect spacing.gaps(garden) == gaps
@@ -178,9 +158,7 @@ test "the most uneven garden that rounding can stall has settled" {
 // If nudges could go back and forth forever, the tests above would say nothing of a crowd.
 test "rounding brings the gaps to rest, at every strength" {
   strength = Strength(each(1..=99))
-  var garden = Garden.new()
-  garden.set_strength(strength)
-  garden.add(ramp(each(4, 8), 10_000))
+  var garden = garden_of(ramp(each(4, 8), 10_000), strength)
   for _ in 0..3000 { garden.run_round() }
   gaps = spacing.gaps(garden)
   for i, gap in gaps {
@@ -188,24 +166,17 @@ test "rounding brings the gaps to rest, at every strength" {
   }
 }
 
-fn evenly(count: Size) -> List<Delay> { List.filled_by(count, i => Delay(i * period / count)) }
-
 // One lantern more makes a few gaps much too narrow, and the rest only a little too wide. One fewer
 // does the opposite. So one side of the tolerance is met well before the other.
 test "it waits for the narrow gaps by a newcomer, and the wide ones by a hole" {
-  var garden = Garden.new()
-  garden.add(evenly(100))
+  var garden = garden_of(evenly(100))
   settle_and_check(edit garden)
   if each(true, false) { garden.add([period / 3]) } else { garden.remove(40, 40) }
   settle_and_check(edit garden)
 }
 
 // Two lanterns, each of whose gaps is `off` ticks from even.
-fn pair_off_by(off: Int) -> Garden {
-  var garden = Garden.new()
-  garden.add([0, Delay(period / 2 + off)])
-  garden
-}
+fn pair_off_by(off: Int) -> Garden { garden_of([0, Delay(period / 2 + off)]) }
 
 test "a gap that's off by exactly 1% is even, and one tick more either way isn't" {
   side = each(-1, 1)
@@ -216,8 +187,7 @@ test "a gap that's off by exactly 1% is even, and one tick more either way isn't
 
 // The first round sees nine gaps that are 1% too wide, but not the tenth, which is 9% too narrow.
 test "it stops at the first two even rounds in a row, and not at two that are apart" {
-  var garden = Garden.new()
-  garden.add(List.filled_by(10, i => Delay(i * 101 * period / 1000)))
+  var garden = garden_of(List.filled_by(10, i => Delay(i * 101 * period / 1000)))
   var replay = copy garden
   settle_and_check(edit garden)
 
@@ -227,8 +197,7 @@ test "it stops at the first two even rounds in a row, and not at two that are ap
 }
 
 test "a limit only stops it early, and settling on the last round counts" (delays: [Delay; 4]) {
-  var garden = Garden.new()
-  garden.add(delays)
+  var garden = garden_of(delays)
   var unlimited = copy garden, replay = copy garden
   needed = settle(edit unlimited, none, (_, _) => {}).rounds
 

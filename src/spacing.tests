@@ -1,12 +1,5 @@
 import ./garden { Delay }
-
-fn garden_of(delays: [Delay]) -> Garden {
-  var garden = Garden.new()
-  garden.add(delays)
-  garden
-}
-
-const tenth = period / 10
+import ./garden_helpers { garden_of, tenth }
 
 test "the last gap wraps around to the first lantern" {
   garden = garden_of([tenth, 8 * tenth, 2 * tenth])

@@ -1,13 +1,11 @@
 import random
 import ./garden { Delay, random_delays }
+import ./garden_helpers { evenly, garden_of }
 
 fn strip_of(delays: [Delay]) -> Text {
-  var garden = Garden.new()
-  garden.add(delays)
+  garden = garden_of(delays)
   draw(garden, spacing.gaps(garden))
 }
-
-fn evenly(count: Size) -> List<Delay> { List.filled_by(count, i => Delay(i * period / count)) }
 
 test "each lantern is marked where it's due, with its number" {
   expect strip_of([]) == ".".repeat(60)

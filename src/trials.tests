@@ -1,3 +1,5 @@
+import ./garden_helpers { garden_of }
+
 fn settled(rounds: Int) -> Outcome { Outcome { has_settled: true, rounds, were_all_even: false } }
 fn stopped(rounds: Int) -> Outcome { Outcome { has_settled: false, rounds, were_all_even: false } }
 
@@ -45,8 +47,7 @@ test "the last seed can be the largest number" {
 }
 
 test "without newcomers there's one trial, which has no seed" {
-  var garden = Garden.new()
-  garden.add([0, 0])
+  garden = garden_of([0, 0])
   expect run(garden, 75, none, none) == [Trial { seed: none, outcome: settled(8) }]
   expect run(garden, 75, none, 7) == [Trial { seed: none, outcome: stopped(7) }]
 }

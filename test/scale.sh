@@ -56,6 +56,6 @@ for strength in 1 99; do
   expect_even
 done
 
-# The ticket's own figures: 100 lanterns take 470 to 2,351 rounds over seeds 1 to 8.
+# At the usual strength, 100 lanterns take from 470 to 2,351 rounds to settle, over seeds 1 to 8.
 run 'compare 75 adding 100 seeds 1-8'
 [ "$(awk 'NR == 2 { print $4, $6 }' out)" = '470 2351' ]
