@@ -1,6 +1,6 @@
 // Reads the commands that a user types.
 import ./garden { Delay, Lead }
-import ./timer_queue { Lantern }
+import ./timer_queue { LanternRange }
 import ./timing { Strength }
 import ./trials { Newcomers }
 
@@ -8,8 +8,8 @@ pub type Count = Int where it >= 1
 
 pub type Command =
   | add(count: Count, delay: Delay?)  // With no delay, each lantern gets a random one.
-  | remove(first: Lantern, last: Lantern)
-  | hurry(first: Lantern, last: Lantern, lead: Lead)
+  | remove(LanternRange)
+  | hurry(LanternRange, Lead)
   | nudge(Strength?)  // With no strength, it only prints the one that's set.
   | watch(rounds: Count)
   | run(rounds: Count)
@@ -61,14 +61,8 @@ pub fn parse(text: Str) -> Command? {
     ["add", "at", percent] => :add(1, parse_delay(percent))
     ["add", count] => :add(parse_count(count), none)
     ["add", count, "at", percent] => :add(parse_count(count), parse_delay(percent))
-    ["remove", range] => {
-      (first, last) = parse_range(range)
-      :remove(first, last)
-    }
-    ["hurry", range, "by", percent] => {
-      (first, last) = parse_range(range)
-      :hurry(first, last, parse_lead(percent))
-    }
+    ["remove", range] => :remove(parse_range(range))
+    ["hurry", range, "by", percent] => :hurry(parse_range(range), parse_lead(percent))
     ["nudge"] => :nudge(none)
     ["nudge", strength] => :nudge(parse_strength(strength))
     ["watch"] => :watch(default_rounds)
@@ -118,12 +112,12 @@ fn parse_lead(word: Str) -> Lead {
   fail Mistake { message: "expected {expected}, but got '{word}'" }
 }
 
-fn parse_range(range: Str) -> (Lantern, Lantern) {
+fn parse_range(range: Str) -> LanternRange {
   (from, to) = range.cut('-')
   if from.parse_digits(10) is some(first)
       and (to else from).parse_digits(10) is some(last)
       and first <= last {
-    return (first, last)
+    return LanternRange { first, last }
   }
 
   fail Mistake { message: "expected a lantern's number or a range such as 3-7, but got '{range}'" }

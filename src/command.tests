@@ -1,3 +1,4 @@
+import ./garden_helpers { lanterns }
 import ./timing { period }
 
 test parse {
@@ -7,8 +8,8 @@ test parse {
   "add at 0"             => :add(1, 0)
   "add 3 at 12.5%"       => :add(3, period / 8)
   "add at 99.9999999999" => :add(1, period - 1)
-  "remove 4"             => :remove(4, 4)
-  "remove 4-9"           => :remove(4, 9)
+  "remove 4"             => :remove(lanterns(4, 4))
+  "remove 4-9"           => :remove(lanterns(4, 9))
   "nudge"                => :nudge(none)
   "nudge 1"              => :nudge(1)
   "nudge 99%"            => :nudge(99)
@@ -37,9 +38,9 @@ test "a delay is less than a period, and a whole number of ticks" {
 }
 
 test "a hurry names lanterns as remove does, and a percentage as add does" {
-  expect parse("hurry 2 by 12.5%") == :hurry(2, 2, period / 8)
-  expect parse("hurry 4-9 by 0.0000000001") == :hurry(4, 9, 1)
-  expect parse("hurry 4-4 by 99.9999999999") == :hurry(4, 4, period - 1)
+  expect parse("hurry 2 by 12.5%") == :hurry(lanterns(2, 2), period / 8)
+  expect parse("hurry 4-9 by 0.0000000001") == :hurry(lanterns(4, 9), 1)
+  expect parse("hurry 4-4 by 99.9999999999") == :hurry(lanterns(4, 4), period - 1)
 }
 
 test "a hurry is more than nothing, less than a period, and a whole number of ticks" {

@@ -3,7 +3,7 @@
 // A lantern is its timer, so there's no second list of the living to fall out of step. And since
 // all lanterns see the same flashes, a flash only matters to the lantern that flashed just before.
 import random
-import ./timer_queue { Lantern, Timer, TimerQueue, is_earlier }
+import ./timer_queue { Lantern, LanternRange, Timer, TimerQueue, is_earlier }
 import ./timing { Gap, Strength, Time, period }
 
 // A nudge of less than a tick is lost. In a much larger garden, those losses could add up around
@@ -151,11 +151,12 @@ pub fn Garden.add(edit self, delays: [Delay]) {
   @next_lantern += delays.size
 }
 
-// Removes the living lanterns that are numbered from first to last.
-pub fn Garden.remove(edit self, first: Lantern, last: Lantern) {
+// Removes the living lanterns in the range.
+pub fn Garden.remove(edit self, range: LanternRange) {
   claim @now == old @now and @strength == old @strength
   claim every timer: Timer {
-    @queue.has(timer) == ((old @queue).has(timer) and not (first <= timer.lantern <= last))
+    @queue.has(timer)
+      == ((old @queue).has(timer) and not (range.first <= timer.lantern <= range.last))
   }
 
   // The watcher goes on watching, unless it was removed.
@@ -166,21 +167,21 @@ pub fn Garden.remove(edit self, first: Lantern, last: Lantern) {
   // If none of them was living, nothing changes.
   claim if @size() == (old self).size() { self == old self }
 
-  @queue.cancel(first, last)
-  if @watcher is some(watcher) and first <= watcher.lantern <= last { @watcher = none }
+  @drop_watcher_in(range)
+  @queue.cancel(range)
 }
 
-// Makes the next flash earlier for the living lanterns that are numbered from first to last.
-pub fn Garden.hurry(edit self, first: Lantern, last: Lantern, lead: Lead) {
+// Makes the next flash earlier for the living lanterns in the range.
+pub fn Garden.hurry(edit self, range: LanternRange, lead: Lead) {
   // None of them may end up in the past.
   proved require every timer in @queue.items() {
-    if first <= timer.lantern <= last { timer.at - lead >= @now }
+    if range.first <= timer.lantern <= range.last { timer.at - lead >= @now }
   }
 
   // Those lanterns move by just that much, and no others move at all.
   claim every lantern: Lantern { @is_living(lantern) == (old self).is_living(lantern) }
   claim every timer in (old @queue).items() {
-    if first <= timer.lantern <= last {
+    if range.first <= timer.lantern <= range.last {
       @queue.has(Timer { at: timer.at - lead, lantern: timer.lantern })
     } else {
       @queue.has(timer)
@@ -189,7 +190,7 @@ pub fn Garden.hurry(edit self, first: Lantern, last: Lantern, lead: Lead) {
 
   // A nudge that's on its way is dropped if its lantern was hurried, and is otherwise kept.
   claim @watcher
-    == if old @watcher is some(watcher) and not (first <= watcher.lantern <= last) {
+    == if old @watcher is some(watcher) and not (range.first <= watcher.lantern <= range.last) {
       watcher
     } else {
       none
@@ -198,8 +199,14 @@ pub fn Garden.hurry(edit self, first: Lantern, last: Lantern, lead: Lead) {
   // It runs no flash.
   claim self == Garden { ..old self, queue: @queue, watcher: @watcher }
 
-  @queue.bring_forward(first, last, lead)
-  if @watcher is some(watcher) and first <= watcher.lantern <= last { @watcher = none }
+  @drop_watcher_in(range)
+  @queue.bring_forward(range, lead)
+}
+
+// If the watcher is one of these lanterns, it loses the nudge that was on its way. This comes
+// before its timer is changed, since a watcher has to be due exactly a period from now.
+fn Garden.drop_watcher_in(edit self, range: LanternRange) {
+  if @watcher is some(watcher) and range.has(watcher.lantern) { @watcher = none }
 }
 
 // Jumps the clock to the next flash.

@@ -1,5 +1,5 @@
 import tasks
-import ./garden_helpers { garden_of, hurry_to_now, tenth }
+import ./garden_helpers { garden_of, hurry_to_now, lanterns, only, tenth }
 
 // The slow model has no queue. Each lantern keeps its own timer and its own memory, every flash is
 // shown to every lantern, and the next flash is found by scanning them all.
@@ -90,7 +90,7 @@ fn flash_both(edit garden: Garden, edit model: Model, count: Int) {
 }
 
 fn remove_from_both(edit garden: Garden, edit model: Model, first: Int, last: Int) {
-  garden.remove(first, last)
+  garden.remove(lanterns(first, last))
   model.lanterns.retain(lantern => lantern.number < first or lantern.number > last)
 }
 
@@ -99,7 +99,7 @@ fn hurry_both(edit garden: Garden, edit model: Model, first: Int, last: Int, wan
   named = model.lanterns.filter(lantern => first <= lantern.number <= last)
   soonest = named.map(lantern => lantern.timer).min() else return
   lead = Lead.of(min(wanted, Int(soonest - garden.now))) else return
-  garden.hurry(first, last, lead)
+  garden.hurry(lanterns(first, last), lead)
   model.hurry(first, last, lead)
 }
 
@@ -193,7 +193,7 @@ test "a lantern that's alone keeps its period" {
 test "a lantern that's removed just after its flash isn't brought back by its nudge" {
   var garden = garden_of([0, tenth, 2 * tenth])
   _ = next_flashes(edit garden, 2)
-  garden.remove(2, 2)
+  garden.remove(only(2))
   expect next_flashes(edit garden, 4).map(flash => flash.0) == [3, 1, 3, 1]
 }
 
@@ -201,7 +201,7 @@ test "a hurry drops the nudge on its way to that lantern, and to no other" {
   (hurried, due) = each((2, 14 * tenth), (1, 14_625 * tenth / 1000))
   var garden = garden_of([tenth, 5 * tenth, 8 * tenth])
   _ = next_flashes(edit garden, 2)
-  garden.hurry(hurried, hurried, tenth)
+  garden.hurry(only(hurried), tenth)
   expect next_flashes(edit garden, 3)[2] == (2, due)
 }
 
@@ -230,10 +230,10 @@ fn disturb_crowd(edit garden: Garden, edit rng: random.Rng) {
   match rng.below(8) {
     0 => garden.add(random_delays(edit rng, min(count, garden.room())))
     1 => garden.add(List.filled(min(count, garden.room()), Delay(rng.below(2) * (period - 1))))
-    2 => garden.remove(first, first + count)
+    2 => garden.remove(lanterns(first, first + count))
     3 => garden.run_round()
     4 => for _ in 0..count { _ = garden.flash() }
-    else => hurry_to_now(edit garden, first, first + count)
+    else => hurry_to_now(edit garden, lanterns(first, first + count))
   }
 }
 

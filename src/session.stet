@@ -7,7 +7,7 @@ import ./display
 import ./evenness
 import ./garden { Delay, Garden, Lead, capacity, random_delays, weak_below }
 import ./settling
-import ./timer_queue { Lantern, Timer }
+import ./timer_queue { Lantern, LanternRange, Timer }
 import ./timing { Strength }
 import ./trials { Newcomers }
 
@@ -49,8 +49,8 @@ fn Session.carry_out(edit self, parsed: Command) {
 
   match parsed {
     :add(count, delay) => @add(count, delay)
-    :remove(first, last) => @remove(first, last)
-    :hurry(first, last, lead) => @hurry(first, last, lead)
+    :remove(range) => @remove(range)
+    :hurry(range, lead) => @hurry(range, lead)
     :nudge(strength) => @nudge(strength)
     :watch(rounds) => @watch(rounds)
     :run(rounds) => @run(rounds)
@@ -80,30 +80,32 @@ fn Session.add(edit self, count: Count, delay: Delay?) {
   @draw()
 }
 
-fn Session.remove(edit self, first: Lantern, last: Lantern) {
+fn Session.remove(edit self, range: LanternRange) {
   // It's a mistake only if none of them is living. Either way, none is afterwards.
-  claim fails == not any timer in (old @garden).queue.items() { first <= timer.lantern <= last }
+  claim fails
+    == not any timer in (old @garden).queue.items() { range.first <= timer.lantern <= range.last }
   claim every lantern: Lantern {
     @garden.is_living(lantern)
-      == ((old @garden).is_living(lantern) and not (first <= lantern <= last))
+      == ((old @garden).is_living(lantern) and not (range.first <= lantern <= range.last))
   }
 
   size_before = @garden.size()
-  @garden.remove(first, last)
+  @garden.remove(range)
   removed = size_before - @garden.size()
-  if removed == 0 { fail none_living(first, last) }
+  if removed == 0 { fail none_living(range) }
   Console.print("Removed {removed.with_noun("lantern", "lanterns")}, leaving {@garden.size()}.")
   @draw()
 }
 
-fn Session.hurry(edit self, first: Lantern, last: Lantern, lead: Lead) {
+fn Session.hurry(edit self, range: LanternRange, lead: Lead) {
   // It's a mistake only if none of them is living, or if one would be due in the past.
-  spec named = (old @garden).queue.items().filter(timer => first <= timer.lantern <= last)
+  spec named =
+    (old @garden).queue.items().filter(timer => range.first <= timer.lantern <= range.last)
   claim fails == (named.is_empty() or named.any(timer => timer.at - lead < old @garden.now))
 
   // It moves those lanterns and no others, runs no flash, and draws no random number.
   claim every timer in (old @garden).queue.items() {
-    if succeeds and first <= timer.lantern <= last {
+    if succeeds and range.first <= timer.lantern <= range.last {
       @garden.queue.has(Timer { at: timer.at - lead, lantern: timer.lantern })
     } else {
       @garden.queue.has(timer)
@@ -113,8 +115,8 @@ fn Session.hurry(edit self, first: Lantern, last: Lantern, lead: Lead) {
   claim @garden.ran_on_from(old @garden) and @garden.now == old @garden.now
   claim @garden.flash_count == old @garden.flash_count and identical(@rng, old @rng)
 
-  timers = @garden.queue.timers().filter(timer => first <= timer.lantern <= last)
-  soonest = timers.first() else fail none_living(first, last)
+  timers = @garden.queue.timers().filter(timer => range.has(timer.lantern))
+  soonest = timers.first() else fail none_living(range)
   wait = Int(soonest.at - @garden.now)
   if lead > wait {
     percent = Percent.units(wait).text().without_trailing_zeros()
@@ -122,13 +124,13 @@ fn Session.hurry(edit self, first: Lantern, last: Lantern, lead: Lead) {
     fail Mistake { message: "{due}, and can't be hurried into the past" }
   }
 
-  @garden.hurry(first, last, lead)
+  @garden.hurry(range, lead)
   Console.print("Hurried {timers.size.with_noun("lantern", "lanterns")}.")
   @draw()
 }
 
-fn none_living(first: Lantern, last: Lantern) -> Mistake {
-  numbers = if first == last { "{first}" } else { "{first}-{last}" }
+fn none_living(range: LanternRange) -> Mistake {
+  numbers = if range.first == range.last { "{range.first}" } else { "{range.first}-{range.last}" }
   Mistake { message: "no living lantern is numbered {numbers}" }
 }
 

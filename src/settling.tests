@@ -1,6 +1,6 @@
 import random
 import ./garden { Delay, Lead, capacity, random_delays }
-import ./garden_helpers { evenly, garden_of, hurry_at_most, hurry_to_now }
+import ./garden_helpers { evenly, garden_of, hurry_at_most, hurry_to_now, lanterns, only }
 import ./timing { Gap, Strength, period }
 
 // Checks the next five rounds by the flashes' times alone: each lantern keeps its turn, and each
@@ -47,8 +47,9 @@ test "it settles after any history, and stays settled" (changes: Changes) {
     match change {
       :add(delay) => garden.add([delay])
       :add_together(count, delay) => garden.add(List.filled(count, delay))
-      :remove(number) => garden.remove(number, number)
-      :hurry(first, count, lead) => hurry_at_most(edit garden, first, first + count - 1, lead)
+      :remove(number) => garden.remove(only(number))
+      :hurry(first, count, lead) =>
+        hurry_at_most(edit garden, lanterns(first, first + count - 1), lead)
       :flashes(count) => if garden.size() > 0 {
         for _ in 0..count { _ = garden.flash() }
       }
@@ -84,7 +85,7 @@ test "a hundred lanterns settle, and again when half leave and others come" {
   var rng = random.new(1)
   var garden = garden_of(random_delays(edit rng, 100))
   settle_and_check(edit garden)
-  garden.remove(1, 50)
+  garden.remove(lanterns(1, 50))
   settle_and_check(edit garden)
   garden.add(List.filled(7, Delay(0)))
   settle_and_check(edit garden)
@@ -98,7 +99,7 @@ test "a settled garden settles again after a hurry, at every strength" {
   for place in 0..garden.size() {
     for lead in [period / 20, period / garden.size(), period - 1] {
       lantern = garden.queue.timers()[place].lantern
-      hurry_at_most(edit garden, lantern, lantern, min(lead, period - 1))
+      hurry_at_most(edit garden, only(lantern), min(lead, period - 1))
       settle_and_check(edit garden)
     }
   }
@@ -107,7 +108,7 @@ test "a settled garden settles again after a hurry, at every strength" {
 test "a garden settles after every lantern is hurried to the clock's own tick" {
   var garden = garden_of(evenly(each(1..=12)), Strength(each(1, 50, 75, 99)))
   settle_and_check(edit garden)
-  for lantern in 1..=garden.size() { hurry_to_now(edit garden, lantern, lantern) }
+  for lantern in 1..=garden.size() { hurry_to_now(edit garden, only(lantern)) }
 
   expect garden.queue.timers().all(timer => timer.at == garden.now)
   settle_and_check(edit garden)
@@ -171,7 +172,7 @@ test "rounding brings the gaps to rest, at every strength" {
 test "it waits for the narrow gaps by a newcomer, and the wide ones by a hole" {
   var garden = garden_of(evenly(100))
   settle_and_check(edit garden)
-  if each(true, false) { garden.add([period / 3]) } else { garden.remove(40, 40) }
+  if each(true, false) { garden.add([period / 3]) } else { garden.remove(only(40)) }
   settle_and_check(edit garden)
 }
 

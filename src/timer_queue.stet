@@ -10,6 +10,12 @@ import ./timing { Time }
 // A lantern's number.
 pub type Lantern = Int
 
+// The lanterns that are numbered from first to last, whether or not they're living.
+pub data LanternRange { first: Lantern, last: Lantern }
+
+// Claims spell this comparison out, so that they don't share a slip in it.
+pub fn LanternRange.has(self, lantern: Lantern) -> Bool { @first <= lantern <= @last }
+
 pub data Timer { at: Time, lantern: Lantern }
 
 // Of two timers that are due on the same tick, the lower number goes first.
@@ -177,31 +183,31 @@ pub fn TimerQueue.reschedule(edit self, timer: Timer, at: Time) {
   }
 }
 
-// Makes the timers of the lanterns from first to last earlier. It sorts just once.
-pub fn TimerQueue.bring_forward(edit self, first: Lantern, last: Lantern, ticks: Int) {
+// Makes the timers of the lanterns in the range earlier. It sorts just once.
+pub fn TimerQueue.bring_forward(edit self, range: LanternRange, ticks: Int) {
   claim @size() == (old self).size()
   claim every each: Lantern { @has_lantern(each) == (old self).has_lantern(each) }
   claim every timer in (old self).items() {
-    spec shift = if first <= timer.lantern <= last { ticks } else { 0 }
+    spec shift = if range.first <= timer.lantern <= range.last { ticks } else { 0 }
     any moved in @items() {
       moved.lantern == timer.lantern and moved.at == timer.at - shift
     }
   }
 
   var all = @timers().map(timer => {
-    if first <= timer.lantern <= last { Timer { ..timer, at: timer.at - ticks } } else { timer }
+    if range.has(timer.lantern) { Timer { ..timer, at: timer.at - ticks } } else { timer }
   })
 
   all.sort_with((a, b) => a.is_before(b))
   self = TimerQueue { front: Deque.of(all), back: Deque() }
 }
 
-// Drops the timers of the lanterns from first to last.
-pub fn TimerQueue.cancel(edit self, first: Lantern, last: Lantern) {
+// Drops the timers of the lanterns in the range.
+pub fn TimerQueue.cancel(edit self, range: LanternRange) {
   claim every each: Timer {
-    @has(each) == ((old self).has(each) and not (first <= each.lantern <= last))
+    @has(each) == ((old self).has(each) and not (range.first <= each.lantern <= range.last))
   }
 
-  @front.retain(timer => timer.lantern < first or timer.lantern > last)
-  @back.retain(timer => timer.lantern < first or timer.lantern > last)
+  @front.retain(timer => not range.has(timer.lantern))
+  @back.retain(timer => not range.has(timer.lantern))
 }

@@ -34,13 +34,13 @@ test "it agrees with a list that's sorted after every step" (steps: List<Step>) 
         timer.at = at
       }
       :bring_forward(first, last, ticks) => {
-        queue.bring_forward(first, last, ticks)
+        queue.bring_forward(LanternRange { first, last }, ticks)
         for edit timer in model {
           if first <= timer.lantern <= last { timer.at -= ticks }
         }
       }
       :cancel(first, last) => {
-        queue.cancel(first, last)
+        queue.cancel(LanternRange { first, last })
         model.retain(timer => not (first <= timer.lantern <= last))
       }
     }
