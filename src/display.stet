@@ -43,6 +43,10 @@ fn as_percent(error: Int) -> Text {
   "{tenths / 10}.{tenths % 10}%"
 }
 
+pub fn progress(rounds: Int, flashes: Int) -> Text {
+  "{rounds.with_noun("round", "rounds")} ({flashes.with_noun("flash", "flashes")})"
+}
+
 const cell_width = 7
 
 fn table_line(cells: [Text]) -> Text { cells.map(cell => cell.pad_start(cell_width)).join(" ") }
@@ -65,7 +69,7 @@ pub fn comparison_row(strength: Strength, summary: Summary) -> Text {
 }
 
 fn rounds_cell(outcome: Outcome) -> Text {
-  if outcome.has_settled { "{outcome.rounds}" } else { ">{outcome.rounds}" }
+  if outcome.ending is :settled { "{outcome.rounds}" } else { ">{outcome.rounds}" }
 }
 
 test as_percent {

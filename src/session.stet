@@ -161,7 +161,7 @@ fn Session.run(edit self, rounds: Count) {
   @need_lanterns()
   flashes_before = @garden.flash_count
   for _ in 0..rounds { @garden.run_round() }
-  Console.print("Ran {@progress_since(flashes_before)}.")
+  Console.print("Ran {display.progress(rounds, @garden.flash_count - flashes_before)}.")
   @draw()
 }
 
@@ -185,13 +185,12 @@ fn Session.settle(edit self, limit: Count?) {
   })
 
   @draw()
-  progress = @progress_since(flashes_before)
-  verdict = if outcome.has_settled {
-    "Settled after {progress}."
-  } else if outcome.were_all_even {
-    "Even for {progress}, but it takes {settling.even_rounds_needed} to tell that it has settled."
-  } else {
-    "Not settled after {progress}."
+  progress = display.progress(outcome.rounds, @garden.flash_count - flashes_before)
+  verdict = match outcome.ending {
+    :settled => "Settled after {progress}."
+    :too_soon_to_tell =>
+      "Even for {progress}, but it takes {settling.even_rounds_needed} to tell that it has settled."
+    :unsettled => "Not settled after {progress}."
   }
 
   Console.print(verdict)
@@ -239,12 +238,6 @@ fn print_now(line: Str) {
 
 // If output is lost, the runtime says so and exits with 101.
 fn flush() { _ = Stdout.flush() }
-
-fn Session.progress_since(self, flashes_before: Int) -> Text {
-  flashes = @garden.flash_count - flashes_before
-  rounds = flashes / @garden.size()
-  "{rounds.with_noun("round", "rounds")} ({flashes.with_noun("flash", "flashes")})"
-}
 
 // The clock only moves from flash to flash, so it can't run in an empty garden.
 fn Session.need_lanterns(self) {

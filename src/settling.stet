@@ -8,7 +8,12 @@ import ./turns
 // every later gap is a weighted average of gaps that were even.
 pub const even_rounds_needed = 2
 
-pub data Outcome { has_settled: Bool, rounds: Int, were_all_even: Bool }
+pub type Ending =
+  | settled
+  | too_soon_to_tell  // Every round was even, but the limit allowed too few of them.
+  | unsettled         // It reached the limit, and at least one round was uneven.
+
+pub data Outcome { ending: Ending, rounds: Int }
 
 // Runs until the garden has settled, or for `limit` rounds if that's sooner. It calls `on_round`
 // with the number of each round but the last.
@@ -17,16 +22,20 @@ pub fn settle(edit garden: Garden, limit: Int?, on_round: fn(Int, Garden)) -> Ou
   require (limit else 1) > 0
 
   // It only gives up at the limit. That it does return without one is only tested.
-  claim if result.has_settled {
+  claim if result.ending is :settled {
     is_settled(garden) and garden.flash_count > 0
   } else {
     limit == result.rounds
   }
 
-  // A garden that had settled has no uneven round, and even rounds only fall short if there's one.
+  // A garden that had settled has no uneven round, so it takes no more than two. Even rounds only
+  // fall short if there's just one.
   spec had_settled = old garden.flash_count > 0 and is_settled(old garden)
-  claim if had_settled { result.were_all_even and is_settled(garden) }
-  claim if result.were_all_even and not result.has_settled { limit == 1 }
+  claim if had_settled {
+    result.ending is not :unsettled and result.rounds <= 2 and is_settled(garden)
+  }
+
+  claim if result.ending is :too_soon_to_tell { limit == 1 }
 
   claim if limit is some(most) { result.rounds <= most }
   claim garden.flash_count == old garden.flash_count + result.rounds * garden.size()
@@ -43,9 +52,10 @@ pub fn settle(edit garden: Garden, limit: Int?, on_round: fn(Int, Garden)) -> Ou
 
     even_rounds = if is_next_round_even(edit garden) { even_rounds + 1 } else { 0 }
     rounds += 1
-    has_settled = even_rounds == even_rounds_needed
-    if has_settled or limit == rounds {
-      return Outcome { has_settled, rounds, were_all_even: even_rounds == rounds }
+    if even_rounds == even_rounds_needed { return Outcome { ending: :settled, rounds } }
+    if limit == rounds {
+      ending: Ending = if even_rounds == rounds { :too_soon_to_tell } else { :unsettled }
+      return Outcome { ending, rounds }
     }
 
     on_round(rounds, garden)

@@ -22,7 +22,7 @@ fn expect_settled(take garden: Garden) {
 fn settle_and_check(edit garden: Garden) {
   strength = garden.strength
   limit = 300 / min(strength, 100 - strength) + 75 * garden.size() * garden.size() / strength
-  expect settle(edit garden, none, (rounds, _) => { expect rounds <= limit }).has_settled
+  expect settle(edit garden, none, (rounds, _) => { expect rounds <= limit }).ending == :settled
   expect (spacing.worst_error(spacing.gaps(garden)) else panic("it has lanterns")) <= period / 100
   expect_settled(garden)
 }
@@ -152,7 +152,7 @@ test "the most uneven garden that rounding can stall has settled" {
   strength = Strength(each(1, 49, 50, 99))
   var garden = garden_of(ramp(Size(capacity(strength)), lost_difference(strength)), strength)
   gaps = spacing.gaps(garden)
-  expect settle(edit garden, 2, (_, _) => {}).has_settled
+  expect settle(edit garden, 2, (_, _) => {}).ending == :settled
   expect spacing.gaps(garden) == gaps
 }
 
@@ -207,7 +207,9 @@ test "a limit only stops it early, and settling on the last round counts" (delay
   outcome = settle(edit garden, limit, (round, _) => reported.push(round))
   rounds = min(limit, needed)
   were_all_even = not List.filled_by(rounds, _ => is_next_round_even(edit replay)).has(false)
-  expect outcome == Outcome { has_settled: limit >= needed, rounds, were_all_even }
+  cut_short: Ending = if were_all_even { :too_soon_to_tell } else { :unsettled }
+  expect outcome == Outcome { ending: if limit >= needed { :settled } else { cut_short }, rounds }
+  if limit >= needed { expect were_all_even == (rounds == 2) }
   expect garden.flash_count == 4 * outcome.rounds
   expect reported == List.filled_by(outcome.rounds - 1, i => i + 1)
 }

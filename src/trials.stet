@@ -35,11 +35,13 @@ fn run_one(take garden: Garden, strength: Strength, delays: [Delay], limit: Int?
 pub data Summary { trials: Int, settled: Int, fewest: Outcome, median: Outcome, slowest: Trial }
 
 // A trial that didn't settle ranks above all that did, even one that settled on the last round.
-fn Trial.rank(self) -> (Bool, Int) { (not @outcome.has_settled, @outcome.rounds) }
+fn Trial.rank(self) -> (Bool, Int) { (@outcome.ending is not :settled, @outcome.rounds) }
 
 // The order that the claims ask for. It's kept apart from the code's own ranking.
 spec fn is_faster(a: Outcome, b: Outcome) -> Bool {
-  if a.has_settled == b.has_settled { a.rounds < b.rounds } else { a.has_settled }
+  a_settled = a.ending is :settled
+  b_settled = b.ending is :settled
+  if a_settled == b_settled { a.rounds < b.rounds } else { a_settled }
 }
 
 // Of trials that tie as the slowest, it picks the first.
@@ -54,7 +56,7 @@ pub fn summarize(trials: [Trial]) -> Summary {
   ranked = trials.sorted_by(trial => trial.rank())
   Summary {
     trials: trials.size,
-    settled: trials.count(trial => trial.outcome.has_settled),
+    settled: trials.count(trial => trial.outcome.ending is :settled),
     fewest: ranked[0].outcome,
     median: ranked[(ranked.size - 1) / 2].outcome,
     slowest: trials.max_by(trial => trial.rank()) else panic("there's a trial"),

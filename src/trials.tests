@@ -1,7 +1,7 @@
 import ./garden_helpers { garden_of }
 
-fn settled(rounds: Int) -> Outcome { Outcome { has_settled: true, rounds, were_all_even: false } }
-fn stopped(rounds: Int) -> Outcome { Outcome { has_settled: false, rounds, were_all_even: false } }
+fn settled(rounds: Int) -> Outcome { Outcome { ending: :settled, rounds } }
+fn stopped(rounds: Int) -> Outcome { Outcome { ending: :unsettled, rounds } }
 
 // The seeds are 1, 2, 3 and so on.
 fn summary_of(outcomes: [Outcome]) -> Summary {
