@@ -1,10 +1,8 @@
 // Reads the commands that a user types.
-import ./garden { Delay, Lead }
+import ./garden { Count, Delay, Lead }
 import ./timer_queue { LanternRange }
 import ./timing { Strength }
 import ./trials { Newcomers }
-
-pub type Count = Int where it >= 1
 
 pub type Command =
   | add(count: Count, delay: Delay?)  // With no delay, each lantern gets a random one.

@@ -21,6 +21,9 @@ pub fn capacity(strength: Strength) -> Int {
 
 const default_strength = 75
 
+// How many lanterns, flashes or rounds are asked for.
+pub type Count = Int where it >= 1
+
 // The ticks until a new lantern's first flash.
 pub type Delay = Int where 0 <= it < period
 

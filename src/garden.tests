@@ -57,7 +57,7 @@ fn Model.hurry(edit self, first: Int, last: Int, ticks: Int) {
 // The named delays make ties, and gaps of one tick or a whole period, common.
 type Start = at_once | next_tick | halfway | last_tick | anywhere(Delay)
 type Number = Int where 0 <= it <= 12
-type Count = Int where 1 <= it <= 30
+type Several = Int where 1 <= it <= 30
 
 type Step =
   | add(List<Start>)
@@ -65,7 +65,7 @@ type Step =
   | remove_range(Number, Number)
   | hurry(first: Number, others: Number, Start)
   | flash
-  | flashes(Count)
+  | flashes(Several)
   | set_strength(Strength)
 
 fn Start.delay(self) -> Delay {

@@ -2,10 +2,10 @@
 import random
 import system { Stdout }
 import tasks
-import ./command { Command, Count, Mistake, Percent }
+import ./command { Command, Mistake, Percent }
 import ./display
 import ./evenness
-import ./garden { Delay, Garden, Lead, capacity, random_delays, weak_below }
+import ./garden { Count, Delay, Garden, Lead, capacity, random_delays, weak_below }
 import ./settling
 import ./timer_queue { Lantern, LanternRange, Timer }
 import ./timing { Strength }

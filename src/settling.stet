@@ -1,6 +1,6 @@
 // Runs a garden until it has settled.
 import ./evenness { is_after_even_run, is_settled }
-import ./garden { Garden }
+import ./garden { Count, Garden }
 import ./spacing
 import ./turns
 
@@ -17,9 +17,8 @@ pub data Outcome { ending: Ending, rounds: Int }
 
 // Runs until the garden has settled, or for `limit` rounds if that's sooner. It calls `on_round`
 // with the number of each round but the last.
-pub fn settle(edit garden: Garden, limit: Int?, on_round: fn(Int, Garden)) -> Outcome {
+pub fn settle(edit garden: Garden, limit: Count?, on_round: fn(Int, Garden)) -> Outcome {
   require garden.size() > 0
-  require (limit else 1) > 0
 
   // It only gives up at the limit. That it does return without one is only tested.
   claim if result.ending is :settled {

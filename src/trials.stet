@@ -1,6 +1,6 @@
 // Tries a strength on copies of a garden, and sums up how long they took to settle.
 import random
-import ./garden { Delay, Garden, random_delays }
+import ./garden { Count, Delay, Garden, random_delays }
 import ./settling { Outcome }
 import ./timing { Strength }
 
@@ -11,7 +11,12 @@ pub data Newcomers { count: Int, first_seed: Int, last_seed: Int }
 pub data Trial { seed: Int?, outcome: Outcome }
 
 // Only one copy of the garden is held at a time.
-pub fn run(garden: Garden, strength: Strength, newcomers: Newcomers?, limit: Int?) -> List<Trial> {
+pub fn run(
+  garden: Garden,
+  strength: Strength,
+  newcomers: Newcomers?,
+  limit: Count?,
+) -> List<Trial> {
   adding =
     newcomers else return [Trial { seed: none, outcome: run_one(copy garden, strength, [], limit) }]
 
@@ -26,7 +31,7 @@ pub fn run(garden: Garden, strength: Strength, newcomers: Newcomers?, limit: Int
 }
 
 // The strength comes first, since it decides how many newcomers there's room for.
-fn run_one(take garden: Garden, strength: Strength, delays: [Delay], limit: Int?) -> Outcome {
+fn run_one(take garden: Garden, strength: Strength, delays: [Delay], limit: Count?) -> Outcome {
   garden.set_strength(strength)
   garden.add(delays)
   settling.settle(edit garden, limit, (_, _) => {})
