@@ -41,6 +41,12 @@ pub spec fn is_after_even_run(garden: Garden, run: Int) -> Bool {
 // Every gap that's to come is even, and so is every gap that a nudge still depends on.
 pub spec fn is_settled(garden: Garden) -> Bool { is_after_even_run(garden, garden.size() + 1) }
 
+// What `settle` leaves, and every later flash keeps. The garden has to have flashed, since its very
+// first flash has no gap before it that could be even.
+pub spec fn has_flashed_and_settled(garden: Garden) -> Bool {
+  garden.flash_count > 0 and is_settled(garden)
+}
+
 proof fn between_is_even(a: Int, between: Int, b: Int, count: Int) {
   require count > 0, is_even(a, count), is_even(b, count)
   require a <= between <= b or b <= between <= a
@@ -80,14 +86,14 @@ pub proof fn run_grows(before: Garden, after: Garden, run: Int) {
 // Left alone, a garden that has settled stays so. However many flashes follow, and whichever
 // allowed strength is set before each, it comes after an even gap.
 pub fn stays_settled(take garden: Garden, strengths: [Strength]) -> ProofOnly<Bool> {
-  proved require garden.size() > 0 and garden.flash_count > 0 and is_settled(garden)
+  proved require garden.size() > 0 and has_flashed_and_settled(garden)
   proved require every strength in strengths { garden.size() <= capacity(strength) }
   claim result
 
   spec count = garden.size()
   spec var were_even = true
   for strength in strengths {
-    invariant were_even and is_settled(garden) and garden.size() == count and garden.flash_count > 0
+    invariant were_even and has_flashed_and_settled(garden) and garden.size() == count
 
     garden.set_strength(strength)
     spec before = garden

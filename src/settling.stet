@@ -1,5 +1,5 @@
 // Runs a garden until it has settled.
-import ./evenness { is_after_even_run, is_settled }
+import ./evenness { has_flashed_and_settled, is_after_even_run, is_settled }
 import ./garden { Count, Garden }
 import ./spacing
 import ./turns
@@ -22,14 +22,14 @@ pub fn settle(edit garden: Garden, limit: Count?, on_round: fn(Int, Garden)) -> 
 
   // It only gives up at the limit. That it does return without one is only tested.
   claim if result.ending is :settled {
-    is_settled(garden) and garden.flash_count > 0
+    has_flashed_and_settled(garden)
   } else {
     limit == result.rounds
   }
 
   // A garden that had settled has no uneven round, so it takes no more than two. Even rounds only
   // fall short if there's just one.
-  spec had_settled = old garden.flash_count > 0 and is_settled(old garden)
+  spec had_settled = has_flashed_and_settled(old garden)
   claim if had_settled {
     result.ending is not :unsettled and result.rounds <= 2 and is_settled(garden)
   }
@@ -71,7 +71,7 @@ fn is_next_round_even(edit garden: Garden) -> Bool {
   claim if result { is_after_even_run(garden, size - 1) }
   spec follows_even_round = old garden.flash_count > 0 and is_after_even_run(old garden, size - 1)
   claim if result and follows_even_round { is_settled(garden) }
-  spec had_settled = old garden.flash_count > 0 and is_settled(old garden)
+  spec had_settled = has_flashed_and_settled(old garden)
   claim if had_settled { result and is_settled(garden) }
 
   count = garden.size()
