@@ -41,7 +41,8 @@ fn draw_marks(garden: Garden) -> Text {
 }
 
 // Where gaps share a column, the highest priority shows. A tiny gap outranks a huge one, or a clump
-// would vanish between the huge gaps on either side of it.
+// would vanish between the huge gaps on either side of it. No one gap is `mixed`. That's for a
+// column in which a tiny gap would hide the middle of one that's more than 50% too wide.
 table Bar   | symbol: Str | priority: Int {
   tiny      | "▁"         | 7
   narrow    | "▂"         | 4
@@ -51,6 +52,7 @@ table Bar   | symbol: Str | priority: Int {
   wide      | "▆"         | 3
   very_wide | "▇"         | 5
   huge      | "█"         | 6
+  mixed     | "▒"         | 8
 }
 
 fn bar_for(error: Int) -> Bar {
@@ -63,9 +65,18 @@ fn bar_for(error: Int) -> Bar {
   if error <= 200 * one_percent { :very_wide } else { :huge }
 }
 
+// How many ticks later than `time` the last tick of its column is.
+fn ticks_left_in_column(time: Time) -> Int {
+  // A column isn't a whole number of ticks, so this counts in parts, of which a tick has `width`
+  // and a column has `period`. The parts that are used are what `columns_to` rounds away.
+  parts_used = Int(time * width % period)
+  last_part = period - 1
+  (last_part - parts_used) / width
+}
+
 // Of gaps that follow one another from `start`, returns those that end in its column.
 fn inside_column(start: Time, gaps: [Gap]) -> [Gap] {
-  var ticks_left = (period - 1 - Int(start * width % period)) / width
+  var ticks_left = ticks_left_in_column(start)
   for place, gap in gaps {
     if gap > ticks_left { return gaps[..place] }
     ticks_left -= gap
@@ -90,8 +101,7 @@ fn for_each_visible_gap(garden: Garden, gaps: [Gap], paint: fn(Time, Gap)) {
   }
 }
 
-// A column is only drawn as even if every gap that touches it is. Where a tiny gap would hide the
-// middle of one that's more than 50% too wide, the column is drawn as ▒.
+// A column is only drawn as even if every gap that touches it is.
 fn draw_bars(garden: Garden, gaps: [Gap]) -> Text {
   var bars = [Bar.even; width], has_wide_middle = [false; width]
   for_each_visible_gap(garden, gaps, (start, gap) => {
@@ -104,9 +114,9 @@ fn draw_bars(garden: Garden, gaps: [Gap]) -> Text {
     if bar is :very_wide | :huge { has_wide_middle[column_of(start + gap / 2)] = true }
   })
 
-  symbols = List.filled_by(width, column => {
-    if bars[column] is :tiny and has_wide_middle[column] { "▒" } else { bars[column].symbol }
-  })
+  for column, edit bar in bars {
+    if bar is :tiny and has_wide_middle[column] { bar = :mixed }
+  }
 
-  symbols.join("")
+  bars.map(bar => bar.symbol).join("")
 }
