@@ -150,7 +150,7 @@ pub fn Garden.add(edit self, delays: [Delay]) {
 
   timers =
     List.filled_by(delays.size, i => Timer { at: @now + delays[i], lantern: @next_lantern + i })
-  @queue.push_all(timers)
+  @queue.add_all(timers)
   @next_lantern += delays.size
 }
 
@@ -248,7 +248,7 @@ pub fn Garden.flash(edit self) -> Flash {
     @queue.reschedule(Timer { at: @now + period, lantern: watcher.lantern }, @now + period + shift)
   }
 
-  @queue.push(Timer { at: due.at + period, lantern: due.lantern })
+  @queue.add_moving_split(Timer { at: due.at + period, lantern: due.lantern })
   is_first = @flash_count == 0
   @watcher = if is_first { none } else { Watcher { lantern: due.lantern, gap_before: gap } }
   @now = due.at

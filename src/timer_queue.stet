@@ -1,10 +1,15 @@
 // A priority queue of lanterns' timers, which gives out the earliest first.
 //
-// The timers are kept in order, in two ring buffers that are split just after the one that was set
-// last. Setting a timer costs as many steps as the split has to move. A lantern that flashes sets
-// its timer a whole period ahead, which is nearly always next to the one that was set last, and
-// that's also the only timer that's ever nudged. So a flash takes constant time, even if its timer
-// belongs in the middle of a crowd, where a binary heap would sift every timer to its bottom.
+// The timers are kept in order, in two ring buffers. Where one ends and the other begins is the
+// split. It may be anywhere, but a timer is quickest to set there, and moving it costs a step for
+// each timer that it passes.
+//
+// A flash uses `reschedule` and `add_moving_split`, which leave the split just after the timer that
+// they set. A lantern that flashes sets its timer a whole period ahead, which is nearly always next
+// to the one that the flash before set, and that's also the only timer that's ever nudged. So a
+// flash takes constant time, even if its timer belongs in the middle of a crowd, where a binary
+// heap would sift every timer to its bottom. Adding or hurrying lanterns may leave the split
+// elsewhere, and the next flash then moves it back.
 import ./timing { Time }
 
 // A lantern's number.
@@ -88,7 +93,8 @@ fn TimerQueue.split_after(edit self, timer: Timer) {
   }
 }
 
-pub fn TimerQueue.push(edit self, timer: Timer) {
+// Adds a timer, and leaves the split just after it, so that one next to it is then quick to add.
+pub fn TimerQueue.add_moving_split(edit self, timer: Timer) {
   proved require not @has_lantern(timer.lantern)
   claim every each: Lantern {
     @has_lantern(each) == ((old self).has_lantern(each) or each == timer.lantern)
@@ -105,8 +111,8 @@ pub fn TimerQueue.push(edit self, timer: Timer) {
   @front.push_back(timer)
 }
 
-// Like `push`, but it leaves the split alone. That's quicker for one timer at an arbitrary time.
-fn TimerQueue.insert(edit self, timer: Timer) {
+// Adds a timer, and leaves the split alone. That's quicker for one timer at an arbitrary time.
+fn TimerQueue.add_keeping_split(edit self, timer: Timer) {
   proved require not @has_lantern(timer.lantern)
   claim every each: Timer { @has(each) == ((old self).has(each) or each == timer) }
   claim @size() == (old self).size() + 1
@@ -127,22 +133,23 @@ fn TimerQueue.insert(edit self, timer: Timer) {
   }
 }
 
-// It pushes them in order, so that the split sweeps through the queue just once for them all.
-pub fn TimerQueue.push_all(edit self, timers: [Timer]) {
+// A single timer is added without moving the split. Several are added in order, so that the split
+// sweeps through the queue just once for them all, and ends up after the latest.
+pub fn TimerQueue.add_all(edit self, timers: [Timer]) {
   proved require every timer in timers { not @has_lantern(timer.lantern) }
   proved require timers.all_distinct(timer => timer.lantern)
   claim every each: Timer { @has(each) == ((old self).has(each) or timers.has(each)) }
   claim @size() == (old self).size() + timers.size
 
   if timers is [only] {
-    @insert(only)
+    @add_keeping_split(only)
     return
   }
 
   var in_order = copy timers
   in_order.sort_with((a, b) => a.is_before(b))
   @front.reserve(in_order.size)
-  for timer in in_order { @push(timer) }
+  for timer in in_order { @add_moving_split(timer) }
 }
 
 // Removes and returns the timer that's due first.
@@ -179,11 +186,12 @@ pub fn TimerQueue.reschedule(edit self, timer: Timer, at: Time) {
   } else {
     @split_after(timer)
     @front.pop_back()
-    @push(moved)
+    @add_moving_split(moved)
   }
 }
 
-// Makes the timers of the lanterns in the range earlier. It sorts just once.
+// Makes the timers of the lanterns in the range earlier. It sorts just once, and leaves the split
+// at the end of the queue.
 pub fn TimerQueue.bring_forward(edit self, range: LanternRange, ticks: Int) {
   claim @size() == (old self).size()
   claim every each: Lantern { @has_lantern(each) == (old self).has_lantern(each) }

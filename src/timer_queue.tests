@@ -2,8 +2,8 @@
 type Small = Int where 0 <= it <= 7
 
 type Step =
-  | push(Small)
-  | push_all(List<Small>)
+  | add(Small)
+  | add_all(List<Small>)
   | pop
   | reschedule(which: u8, at: Small)
   | bring_forward(first: Small, last: Small, ticks: Small)
@@ -13,14 +13,14 @@ test "it agrees with a list that's sorted after every step" (steps: List<Step>) 
   var queue = TimerQueue.new(), model = List<Timer>(), count = 0
   for step in steps {
     match step {
-      :push(at) => {
-        queue.push(Timer { at, lantern: count })
+      :add(at) => {
+        queue.add_moving_split(Timer { at, lantern: count })
         model.push(Timer { at, lantern: count })
         count += 1
       }
-      :push_all(times) => {
+      :add_all(times) => {
         timers = List.filled_by(times.size, i => Timer { at: times[i], lantern: count + i })
-        queue.push_all(timers)
+        queue.add_all(timers)
         model.extend(timers)
         count += times.size
       }
@@ -52,7 +52,7 @@ test "it agrees with a list that's sorted after every step" (steps: List<Step>) 
 
 test "timers on the same tick come out by number, however they went in" {
   var queue = TimerQueue.new()
-  for lantern in [2, 3, 1] { queue.push(Timer { at: 5, lantern }) }
+  for lantern in [2, 3, 1] { queue.add_moving_split(Timer { at: 5, lantern }) }
   for lantern in [1, 2, 3] { expect queue.pop() == Timer { at: 5, lantern } }
   expect queue.pop() is none
 }
