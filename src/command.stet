@@ -1,7 +1,7 @@
 // Reads the commands that a user types.
 import ./garden { Count, Delay, Lead }
 import ./timer_queue { LanternRange }
-import ./timing { Strength }
+import ./timing { Percent, Strength }
 import ./trials { Newcomers }
 
 pub type Command =
@@ -92,9 +92,6 @@ fn parse_strength(word: Str) -> Strength {
 
   fail Mistake { message: "expected a whole percentage from 1 to 99, in digits, but got '{word}'" }
 }
-
-// With this many places, the last digit of a percentage is one tick.
-pub type Percent = Decimal(10)
 
 fn read_ticks(word: Str) -> Int? { Percent.read(word.trim_suffix("%"))?.units }
 

@@ -1,10 +1,10 @@
-// Turns the garden into text.
-import ./garden { Flash, Garden }
-import ./settling { Outcome }
+// Turns the garden into text, and words what each command did or why it couldn't be carried out.
+import ./garden { Flash, Garden, capacity, weak_below }
+import ./settling { Outcome, even_rounds_needed }
 import ./spacing { one_percent }
 import ./strip
-import ./timer_queue { Timer }
-import ./timing { Strength, Time, period }
+import ./timer_queue { Lantern, LanternRange, Timer }
+import ./timing { Percent, Strength, Time, period }
 import ./trials { Summary }
 
 // Writes a time in periods, exactly: the last digit is one tick.
@@ -43,7 +43,38 @@ fn as_percent(error: Int) -> Text {
   "{tenths / 10}.{tenths % 10}%"
 }
 
-pub fn progress(rounds: Int, flashes: Int) -> Text {
+pub const empty_garden_line = "The garden is empty."
+
+pub fn added_line(added: LanternRange, garden: Garden) -> Text {
+  noun = if added.first == added.last { "lantern" } else { "lanterns" }
+  "Added {noun} {numbers(added)}, making {garden.size()}."
+}
+
+fn numbers(range: LanternRange) -> Text {
+  if range.first == range.last { "{range.first}" } else { "{range.first}-{range.last}" }
+}
+
+pub fn removed_line(count: Int, garden: Garden) -> Text {
+  "Removed {count.with_noun("lantern", "lanterns")}, leaving {garden.size()}."
+}
+
+pub fn hurried_line(count: Int) -> Text { "Hurried {count.with_noun("lantern", "lanterns")}." }
+
+pub fn strength_line(strength: Strength) -> Text { "The nudge is {strength}%." }
+
+pub fn ran_line(rounds: Int, flashes: Int) -> Text { "Ran {progress(rounds, flashes)}." }
+
+pub fn outcome_line(outcome: Outcome, flashes: Int) -> Text {
+  ran = progress(outcome.rounds, flashes)
+  match outcome.ending {
+    :settled => "Settled after {ran}."
+    :too_soon_to_tell =>
+      "Even for {ran}, but it takes {even_rounds_needed} to tell that it has settled."
+    :unsettled => "Not settled after {ran}."
+  }
+}
+
+fn progress(rounds: Int, flashes: Int) -> Text {
   "{rounds.with_noun("round", "rounds")} ({flashes.with_noun("flash", "flashes")})"
 }
 
@@ -70,6 +101,23 @@ pub fn comparison_row(strength: Strength, summary: Summary) -> Text {
 
 fn rounds_cell(outcome: Outcome) -> Text {
   if outcome.ending is :settled { "{outcome.rounds}" } else { ">{outcome.rounds}" }
+}
+
+// The rest are the messages of mistakes.
+
+pub const no_lanterns = "the garden is empty. Add a lantern first"
+
+pub fn none_living(range: LanternRange) -> Text { "no living lantern is numbered {numbers(range)}" }
+
+// The lantern is due in `wait` ticks.
+pub fn due_too_soon(lantern: Lantern, wait: Int) -> Text {
+  percent = Percent.units(wait).text().without_trailing_zeros()
+  "lantern {lantern} is due in {percent}% of a period, and can't be hurried into the past"
+}
+
+pub fn no_room(strength: Strength) -> Text {
+  cause = if strength < weak_below { "a nudge under {weak_below}%" } else { "the clock" }
+  "{cause} can't space more than {capacity(strength).with_commas()} lanterns"
 }
 
 test as_percent {

@@ -1,11 +1,11 @@
-// Carries out commands on a garden, and prints what happens.
+// Carries out commands on a garden, and prints what happens in the words that display.stet gives.
 import random
 import system { Stdout }
 import tasks
-import ./command { Command, Mistake, Percent }
+import ./command { Command, Mistake }
 import ./display
 import ./evenness
-import ./garden { Count, Delay, Garden, Lead, capacity, random_delays, weak_below }
+import ./garden { Count, Delay, Garden, Lead, capacity, random_delays }
 import ./settling
 import ./timer_queue { Lantern, LanternRange, Timer }
 import ./timing { Strength }
@@ -75,8 +75,8 @@ fn Session.add(edit self, count: Count, delay: Delay?) {
   }
 
   @garden.add(delays)
-  added = if count == 1 { "lantern {first}" } else { "lanterns {first}-{first + count - 1}" }
-  Console.print("Added {added}, making {@garden.size()}.")
+  added = LanternRange { first, last: first + count - 1 }
+  Console.print(display.added_line(added, @garden))
   @draw()
 }
 
@@ -92,8 +92,8 @@ fn Session.remove(edit self, range: LanternRange) {
   size_before = @garden.size()
   @garden.remove(range)
   removed = size_before - @garden.size()
-  if removed == 0 { fail none_living(range) }
-  Console.print("Removed {removed.with_noun("lantern", "lanterns")}, leaving {@garden.size()}.")
+  if removed == 0 { fail Mistake { message: display.none_living(range) } }
+  Console.print(display.removed_line(removed, @garden))
   @draw()
 }
 
@@ -116,22 +116,15 @@ fn Session.hurry(edit self, range: LanternRange, lead: Lead) {
   claim @garden.flash_count == old @garden.flash_count and identical(@rng, old @rng)
 
   timers = @garden.queue.timers().filter(timer => range.has(timer.lantern))
-  soonest = timers.first() else fail none_living(range)
+  soonest = timers.first() else fail Mistake { message: display.none_living(range) }
   wait = Int(soonest.at - @garden.now)
   if lead > wait {
-    percent = Percent.units(wait).text().without_trailing_zeros()
-    due = "lantern {soonest.lantern} is due in {percent}% of a period"
-    fail Mistake { message: "{due}, and can't be hurried into the past" }
+    fail Mistake { message: display.due_too_soon(soonest.lantern, wait) }
   }
 
   @garden.hurry(range, lead)
-  Console.print("Hurried {timers.size.with_noun("lantern", "lanterns")}.")
+  Console.print(display.hurried_line(timers.size))
   @draw()
-}
-
-fn none_living(range: LanternRange) -> Mistake {
-  numbers = if range.first == range.last { "{range.first}" } else { "{range.first}-{range.last}" }
-  Mistake { message: "no living lantern is numbered {numbers}" }
 }
 
 fn Session.nudge(edit self, wanted: Strength?) {
@@ -145,7 +138,7 @@ fn Session.nudge(edit self, wanted: Strength?) {
     @garden.set_strength(strength)
   }
 
-  Console.print("The nudge is {@garden.strength}%.")
+  Console.print(display.strength_line(@garden.strength))
 }
 
 fn Session.watch(edit self, rounds: Count) {
@@ -161,7 +154,7 @@ fn Session.run(edit self, rounds: Count) {
   @need_lanterns()
   flashes_before = @garden.flash_count
   for _ in 0..rounds { @garden.run_round() }
-  Console.print("Ran {display.progress(rounds, @garden.flash_count - flashes_before)}.")
+  Console.print(display.ran_line(rounds, @garden.flash_count - flashes_before))
   @draw()
 }
 
@@ -185,15 +178,7 @@ fn Session.settle(edit self, limit: Count?) {
   })
 
   @draw()
-  progress = display.progress(outcome.rounds, @garden.flash_count - flashes_before)
-  verdict = match outcome.ending {
-    :settled => "Settled after {progress}."
-    :too_soon_to_tell =>
-      "Even for {progress}, but it takes {settling.even_rounds_needed} to tell that it has settled."
-    :unsettled => "Not settled after {progress}."
-  }
-
-  Console.print(verdict)
+  Console.print(display.outcome_line(outcome, @garden.flash_count - flashes_before))
 }
 
 fn Session.compare(self, strengths: [Strength], newcomers: Newcomers?, limit: Count?) {
@@ -212,7 +197,7 @@ fn Session.compare(self, strengths: [Strength], newcomers: Newcomers?, limit: Co
 }
 
 fn Session.list(self) {
-  if @garden.size() == 0 { Console.print("The garden is empty.") }
+  if @garden.size() == 0 { Console.print(display.empty_garden_line) }
   for timer in @garden.queue.timers() { Console.print(display.timer_line(timer)) }
 }
 
@@ -241,16 +226,12 @@ fn flush() { _ = Stdout.flush() }
 
 // The clock only moves from flash to flash, so it can't run in an empty garden.
 fn Session.need_lanterns(self) {
-  if @garden.size() == 0 {
-    fail Mistake { message: "the garden is empty. Add a lantern first" }
-  }
+  if @garden.size() == 0 { fail Mistake { message: display.no_lanterns } }
 }
 
 // Fails unless the garden's lanterns and these newcomers are few enough for this strength.
 fn Session.need_room(self, newcomers: Int, strength: Strength) {
-  most = capacity(strength)
-  if newcomers > most - @garden.size() {
-    cause = if strength < weak_below { "a nudge under {weak_below}%" } else { "the clock" }
-    fail Mistake { message: "{cause} can't space more than {most.with_commas()} lanterns" }
+  if newcomers > capacity(strength) - @garden.size() {
+    fail Mistake { message: display.no_room(strength) }
   }
 }

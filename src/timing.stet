@@ -10,6 +10,9 @@ pub type Time = i128
 // The ticks from one flash to the next. Nobody waits longer than a period to flash.
 pub type Gap = Int where 0 <= it <= period
 
+// A percentage of a period. With this many places, its last digit is one tick.
+pub type Percent = Decimal(10)
+
 // How far a lantern goes towards the midpoint, as a percentage of the way. Going all the way would
 // let alternating gaps swap forever.
 pub type Strength = Int where 1 <= it <= 99
