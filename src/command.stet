@@ -93,17 +93,23 @@ fn parse_strength(word: Str) -> Strength {
   fail Mistake { message: "expected a whole percentage from 1 to 99, in digits, but got '{word}'" }
 }
 
-fn read_ticks(word: Str) -> Int? { Percent.read(word.trim_suffix("%"))?.units }
-
 fn parse_delay(word: Str) -> Delay {
-  if read_ticks(word) is some(ticks) and Delay.of(ticks) is some(delay) { return delay }
-  expected = "a percentage from 0 to just under 100, with at most 10 decimal places"
-  fail Mistake { message: "expected {expected}, but got '{word}'" }
+  parse_percentage(word, "from 0 to just under 100", ticks => Delay.of(ticks))
 }
 
 fn parse_lead(word: Str) -> Lead {
-  if read_ticks(word) is some(ticks) and Lead.of(ticks) is some(lead) { return lead }
-  expected = "a percentage above 0 and under 100, with at most 10 decimal places"
+  parse_percentage(word, "above 0 and under 100", ticks => Lead.of(ticks))
+}
+
+// Reads a percentage of a period. `from_ticks` returns none outside the range that `bounds`
+// describes.
+fn parse_percentage<T>(word: Str, bounds: Str, from_ticks: fn(Int) -> T?) -> T {
+  if Percent.read(word.trim_suffix("%")) is some(percent)
+      and from_ticks(percent.units) is some(ticks) {
+    return ticks
+  }
+
+  expected = "a percentage {bounds}, with at most 10 decimal places"
   fail Mistake { message: "expected {expected}, but got '{word}'" }
 }
 
