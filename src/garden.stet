@@ -7,7 +7,8 @@ import ./timer_queue { Lantern, LanternRange, Timer, TimerQueue, is_earlier }
 import ./timing { Gap, Strength, Time, period }
 
 // A nudge of less than a tick is lost. In a much larger garden, those losses could add up around
-// the ring to more than the tolerance, and it would never settle.
+// the ring to more than the tolerance, and it would never settle. rounding.stet proves that these
+// limits are low enough.
 pub const max_lanterns = 100_000
 
 // A weak nudge is lost at a larger difference between gaps, so it can space fewer lanterns.
@@ -118,8 +119,11 @@ pub fn Garden.new() -> Garden {
 
 pub fn Garden.size(self) -> Int { @queue.size() }
 
+// How many more lanterns it could hold at this strength. It's negative if it has too many already.
+pub fn Garden.room_at(self, strength: Strength) -> Int { capacity(strength) - @size() }
+
 // How many more lanterns it can hold.
-pub fn Garden.room(self) -> Int { capacity(@strength) - @size() }
+pub fn Garden.room(self) -> Int { @room_at(@strength) }
 
 // Sets the strength of every later nudge, including one that's on its way.
 pub fn Garden.set_strength(edit self, strength: Strength) {

@@ -19,6 +19,12 @@ pub proof fn stalls_only_when_even(gaps: [Gap], strength: Strength, place: Int) 
   require timing.nudge(gaps[gaps.size - 1], gaps[0], strength) == 0
   claim is_even(gaps[place], gaps.size)
 
+  // A nudge is strength * difference / 200 ticks, so it's lost only if strength * difference
+  // <= 199. The worst case for each limit on lanterns is the weakest strength that has it. At a strength of
+  // 1, neighboring gaps can differ by 199 ticks, and at 50 by 3, which is 199 / 50 rounded down.
+  //
+  // A gap can then be about step * count / 4 ticks from even. That's 0.5% of an even share for
+  // 10,000 lanterns and a step of 199, and 0.75% for 100,000 and a step of 3.
   step = if strength < 50 { 199 } else { 3 }
   prove drifts_by(gaps, step) and is_near(gaps[gaps.size - 1], gaps[0], step)
 

@@ -5,7 +5,7 @@ import tasks
 import ./command { Command, Mistake }
 import ./display
 import ./evenness
-import ./garden { Count, Delay, Garden, Lead, capacity, random_delays }
+import ./garden { Count, Delay, Garden, Lead, random_delays }
 import ./settling
 import ./timer_queue { Lantern, LanternRange, Timer }
 import ./timing { Strength }
@@ -231,7 +231,5 @@ fn Session.need_lanterns(self) {
 
 // Fails unless the garden's lanterns and these newcomers are few enough for this strength.
 fn Session.need_room(self, newcomers: Int, strength: Strength) {
-  if newcomers > capacity(strength) - @garden.size() {
-    fail Mistake { message: display.no_room(strength) }
-  }
+  if newcomers > @garden.room_at(strength) { fail Mistake { message: display.no_room(strength) } }
 }
