@@ -19,8 +19,8 @@ pub proof fn stalls_only_when_even(gaps: [Gap], strength: Strength, place: Int) 
   require timing.nudge(gaps[gaps.size - 1], gaps[0], strength) == 0
   claim is_even(gaps[place], gaps.size)
 
-  // A nudge is strength * difference / 200 ticks, so it's lost only if strength * difference
-  // <= 199. The worst case for each limit on lanterns is the weakest strength that has it. At a strength of
+  // A nudge is strength * difference / 200 ticks, so it's lost only if that product is at most 199.
+  // The worst case for each limit on lanterns is the weakest strength that has it. At a strength of
   // 1, neighboring gaps can differ by 199 ticks, and at 50 by 3, which is 199 / 50 rounded down.
   //
   // A gap can then be about step * count / 4 ticks from even. That's 0.5% of an even share for

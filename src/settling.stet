@@ -84,6 +84,9 @@ fn is_next_round_even(edit garden: Garden) -> Bool {
     spec before = garden
     flash = garden.flash()
     prove turns.is_one_flash(before, garden)
+
+    // A settled garden's next gap is even. Without this step, the proof takes over a minute.
+    prove if had_settled { evenness.is_even(garden.now - before.now, count) }
     if flash.gap is some(gap) and spacing.error(gap, count).abs() > spacing.tolerance {
       is_even = false
     }
